@@ -1,0 +1,42 @@
+// One repeat of the cloth's pattern, which is one pace across. x runs east, and y runs south.
+pub data Spot { x: Int, y: Int }
+
+pub const home = Spot { x: 0, y: 0 }
+
+pub table Way | dx: Int | dy: Int {
+  north       | 0       | -1
+  east        | 1       | 0
+  south       | 0       | 1
+  west        | -1      | 0
+}
+
+pub fn Spot.beside(self, way: Way) -> Spot { Spot { x: @x + way.dx, y: @y + way.dy } }
+
+pub fn Spot.paces_to(self, other: Spot) -> Int { (@x - other.x).abs() + (@y - other.y).abs() }
+
+// A number below `limit` that looks random, but is always the same for this spot and salt.
+pub fn Spot.roll(self, salt: Int, limit: Int) -> Int {
+  require limit > 0
+
+  var bits = u32.wrap(@x) *% 374761393 +% u32.wrap(@y) *% 668265263 +% u32.wrap(salt) *% 2246822519
+  bits = (bits ^ (bits >> 13)) *% 1274126177
+  Int(bits ^ (bits >> 16)) % limit
+}
+
+// The way from home to here, in words.
+pub fn Spot.whereabouts(self) -> Text {
+  var legs = List<Text>()
+  if @y != 0 {
+    legs.push("{@y.abs()} {if @y < 0 { "north" } else { "south" }}")
+  }
+
+  if @x != 0 {
+    legs.push("{@x.abs()} {if @x < 0 { "west" } else { "east" }}")
+  }
+
+  if legs.is_empty() { "At home" } else { "{legs.join(", ")} of home" }
+}
+
+expect home.whereabouts() == "At home"
+expect Spot { x: 3, y: -12 }.whereabouts() == "12 north, 3 east of home"
+expect Spot { x: -1, y: 0 }.whereabouts() == "1 west of home"
