@@ -1,0 +1,30 @@
+// What the girls chant while a rope comes round. A verse is the list of the words that will change.
+import ./country { Country }
+import ./spot { Spot }
+import ./swath { Swath }
+import ./words { Rope, Word }
+
+// Names each word in the swath once, beginning with the commonest.
+pub fn words_under(swath: Swath, country: Country) -> List<Word> {
+  claim every spot: Spot {
+    if swath.covers(spot) { result.has(country.word_at(spot)) }
+  }
+
+  var found = List<Word>()
+  for spot in swath.spots() { found.push(country.word_at(spot)) }
+  Word.all.filter(word => found.has(word)).sorted_by(word => -found.count(other => other == word))
+}
+
+// Puts a verse in the order of the one before, so that the lines don't jump about as the walker
+// moves.
+pub fn in_order_of(earlier: [Word], verse: [Word]) -> List<Word> {
+  claim every word: Word { result.has(word) == verse.has(word) }
+
+  verse.sorted_by(word => earlier.find(word) else earlier.size)
+}
+
+pub fn line_for(word: Word, rope: Rope) -> Text { "{word.name} to {word.rhyme(rope).name}" }
+
+expect line_for(:boat, :onward) == "boat to goat"
+expect line_for(:boat, :back) == "boat to coat"
+expect in_order_of([:cat, :hat, :mat], [:bat, :mat, :cat]) == [:cat, :mat, :bat]
