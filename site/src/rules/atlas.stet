@@ -23,6 +23,8 @@ const inland_words: List<Word> = [
 const coastal_words: List<Word> = [:bay, :bay, :bay, :bay, :bay, :bay, :bay, :whale, :boat, :shell]
 
 pub fn first_word(spot: Spot) -> Word {
+  claim never panics
+
   word = patch_word(nearest_patch(spot))
 
   // Each rope sinks these stepping stones, and raises the water between them.
@@ -38,14 +40,23 @@ fn patch_word(patch: Spot) -> Word {
 }
 
 fn nearest_patch(spot: Spot) -> Spot {
-  (x, y) = (spot.x.floor_div(patch_paces), spot.y.floor_div(patch_paces))
-  around = [Spot { x, y }, Spot { x: x + 1, y }, Spot { x, y: y + 1 }, Spot { x: x + 1, y: y + 1 }]
-  around.min_by(patch => squared_distance(spot, patch)) else panic("there are four")
-}
+  claim never panics
 
-// This is in tenths of a pace. Each patch's middle is nudged, so that no two have the same shape.
-fn squared_distance(spot: Spot, patch: Spot) -> Int {
-  dx = (patch.x * patch_paces - spot.x) * 10 + patch.roll(3, 31) - 15
-  dy = (patch.y * patch_paces - spot.y) * 10 + patch.roll(4, 31) - 15
-  dx * dx + dy * dy
+  corner = Spot { x: spot.x.floor_div(patch_paces), y: spot.y.floor_div(patch_paces) }
+  var nearest = corner, least = Int.max_value()
+  for south in 0..2 {
+    for east in 0..2 {
+      patch = Spot { x: corner.x + east, y: corner.y + south }
+
+      // These are in tenths of a pace. Each middle is nudged, so no two patches have one shape.
+      dx = (east * patch_paces - spot.x.floor_mod(patch_paces)) * 10 + patch.roll(3, 41) - 20
+      dy = (south * patch_paces - spot.y.floor_mod(patch_paces)) * 10 + patch.roll(4, 41) - 20
+      if dx * dx + dy * dy < least {
+        least = dx * dx + dy * dy
+        nearest = patch
+      }
+    }
+  }
+
+  nearest
 }

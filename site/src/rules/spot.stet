@@ -1,5 +1,9 @@
+// Walking this far would take thousands of years. The limit keeps sums of coordinates from
+// overflowing.
+pub type Coordinate = Int where -1_000_000_000_000 <= it <= 1_000_000_000_000
+
 // One repeat of the cloth's pattern, which is one pace across. x runs east, and y runs south.
-pub data Spot { x: Int, y: Int }
+pub data Spot { x: Coordinate, y: Coordinate }
 
 pub const home = Spot { x: 0, y: 0 }
 

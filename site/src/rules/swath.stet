@@ -2,7 +2,7 @@
 //
 // A pass is 32 ticks long, however quick the chant is. While the rope is overhead it follows the
 // walker. Then its aim is fixed, it comes down, and it sweeps one row on each tick.
-import ./spot { Spot, Way }
+import ./spot { Spot }
 import ./words { Rope }
 
 pub const ticks_in_pass = 32
@@ -11,6 +11,7 @@ pub const middle_tick = 27
 
 // A swath has this many rows on each side of its middle one.
 pub const depth = 4
+pub const first_sweeping_tick = middle_tick - depth
 
 pub type Tick = Int where 0 <= it < ticks_in_pass
 
@@ -38,9 +39,7 @@ pub data Swath { rope: Rope, middle: Spot }
 
 pub fn Swing.aim_at(self, walker: Spot) -> Swath {
   // The onward rope always sweeps the walker's spot, and every way out of it.
-  claim if @rope == :onward {
-    result.covers(walker) and every way: Way { result.covers(walker.beside(way)) }
-  }
+  claim if @rope == :onward { result.surrounds(walker) }
 
   Swath { rope: @rope, middle: Spot { x: walker.x + @aside, y: walker.y } }
 }
@@ -55,6 +54,12 @@ pub table reach(dy: Int) -> Int {
 pub fn Swath.covers(self, spot: Spot) -> Bool {
   dy = spot.y - @middle.y
   dy.abs() <= depth and (spot.x - @middle.x).abs() <= reach(dy)
+}
+
+pub spec fn Swath.surrounds(self, walker: Spot) -> Bool {
+  every spot: Spot {
+    if spot.paces_to(walker) <= 1 { @covers(spot) }
+  }
 }
 
 // The tick on which the rope gets to this spot's row. The ropes turn opposite ways, so the onward

@@ -1,0 +1,68 @@
+// The brief's promises, as claims about any world at all. The page never calls these functions.
+// They act out what a walker would see, so that the prover can check it.
+import ./spot { Spot, Way }
+import ./swath { first_sweeping_tick, ticks_in_pass }
+import ./words { Word, either_rope_clears_an_obstacle, every_rhyme_is_true }
+import ./world { World }
+
+// Every change is a true rhyme, and was in the chant before it landed.
+pub fn watch_one_tick(edit world: World) {
+  claim every spot: Spot {
+    is_fair((old world).country.word_at(spot), world.country.word_at(spot), old world.verse)
+  }
+
+  claim is_fair(old world.companion, world.companion, old world.verse)
+
+  spec rope = world.swath.rope
+  prove every word: Word { rhymes(word, word.rhyme(rope)) } by { every_rhyme_is_true(word, rope) }
+  _ = world.turn_ropes()
+}
+
+spec fn is_fair(was: Word, now: Word, verse: [Word]) -> Bool {
+  now == was or (rhymes(was, now) and verse.has(was))
+}
+
+spec fn rhymes(a: Word, b: Word) -> Bool { a.rime == b.rime and a.onset != b.onset }
+
+// Nobody is stranded. Pick any way and stand still, and it's clear when one of the next three
+// passes begins.
+pub fn wait_for_a_way(edit world: World, way: Way) {
+  claim world.is_clear(way) and world.tick == 0 and world.walker == old world.walker
+
+  ahead = world.walker.beside(way)
+  wait_for_next_pass(edit world, ahead)
+  if world.swing.rope == :back { wait_for_next_pass(edit world, ahead) }
+  proof either_rope_clears_an_obstacle(world.country.word_at(ahead), :onward)
+  if not world.is_clear(way) { wait_for_next_pass(edit world, ahead) }
+}
+
+// The way then stays clear for as long as that rope is in the air.
+pub fn hesitate(edit world: World, way: Way) {
+  require world.is_clear(way) and world.tick + 1 < first_sweeping_tick
+  claim world.is_clear(way)
+
+  _ = world.turn_ropes()
+}
+
+fn wait_for_next_pass(edit world: World, ahead: Spot) {
+  require ahead.paces_to(world.walker) == 1
+  spec start = old world
+  spec was = start.country.word_at(ahead)
+  spec is_whole_onward_pass = start.tick == 0 and start.swing.rope == :onward
+  claim world.tick == 0 and world.walker == start.walker and world.swing.rope != start.swing.rope
+  claim if is_whole_onward_pass { world.country.word_at(ahead) == was.rhyme(:onward) }
+
+  while world.tick + 1 < ticks_in_pass {
+    invariant world.walker == start.walker
+      and world.swing == start.swing
+      and world.swath == start.swath
+    invariant if is_whole_onward_pass {
+      world.country.word_at(ahead)
+        == if start.swath.tick_at(ahead) <= world.tick { was.rhyme(:onward) } else { was }
+    }
+
+    _ = world.turn_ropes()
+  }
+
+  _ = world.turn_ropes()
+}

@@ -1,0 +1,148 @@
+// The country, the walker and the ropes, moved on one tick or one step at a time. This is where the
+// brief's rules are kept. It knows nothing about time or jumping, which game.stet adds.
+import ./country { Country }
+import ./spot { Spot, Way }
+import ./swath { Swath, Swing, Tick, aimed_tick, first_sweeping_tick, ticks_in_pass }
+import ./verse { in_order_of, words_under }
+import ./words { Footing, Word }
+
+pub type World {
+  pub readonly country: Country,
+  pub readonly walker: Spot,
+  // The boat that the walker set out in, or whatever it has become.
+  pub readonly companion: Word,
+  pub readonly swing: Swing,
+  pub readonly swath: Swath,
+  pub readonly tick: Tick,
+  pub readonly verse: List<Word>,
+  // Whether this rope has got as far as the walker's row. It has only one try at them.
+  pub readonly has_passed: Bool,
+}
+  // Whatever the rope has yet to brush is already in the chant.
+  claim every spot: Spot {
+    if @swath.covers(spot) and @swath.tick_at(spot) > @tick { @verse.has(@country.word_at(spot)) }
+  }
+  claim if @swath.covers(@walker) and not @has_passed { @verse.has(@companion) }
+  claim @swath.rope == @swing.rope
+  claim if @tick < aimed_tick { not @has_passed }
+  claim if @tick < aimed_tick and @swing.rope == :onward { @swath.surrounds(@walker) }
+
+pub fn World.new(take country: Country, walker: Spot, companion: Word) -> World {
+  swath = Swing.first.aim_at(walker)
+  verse = compose(swath, country, walker, companion)
+  World { country, walker, companion, swing: :first, swath, tick: 0, verse, has_passed: false }
+}
+
+fn compose(swath: Swath, country: Country, walker: Spot, companion: Word) -> List<Word> {
+  claim every spot: Spot {
+    if swath.covers(spot) { result.has(country.word_at(spot)) }
+  }
+
+  claim if swath.covers(walker) { result.has(companion) }
+
+  verse = words_under(swath, country)
+  if swath.covers(walker) { [companion] + verse.filter(word => word != companion) } else { verse }
+}
+
+table can_cross(footing: Footing, companion: Word) -> Bool {
+  :open  | _     => true
+  :water | :boat => true
+  :steep | :goat => true
+  _      | _     => false
+}
+
+pub fn World.is_clear(self, way: Way) -> Bool {
+  can_cross(@country.word_at(@walker.beside(way)).footing, @companion)
+}
+
+// Returns false if the way is blocked.
+pub fn World.step(edit self, way: Way) -> Bool {
+  claim result == (old self).is_clear(way)
+  claim @walker == if result { (old @walker).beside(way) } else { old @walker }
+
+  // However far the walker wanders, nothing is changed or forgotten.
+  claim identical(@country, old @country) and @companion == old @companion
+
+  if not @is_clear(way) { return false }
+  @walker = @walker.beside(way)
+  if @tick < aimed_tick {
+    @swath = @swing.aim_at(@walker)
+    @verse = in_order_of(@verse, compose(@swath, @country, @walker, @companion))
+  } else if not @has_passed and not @verse.has(@companion) {
+    // The walker may be running into a rope that was going wide.
+    @verse.push(@companion)
+  }
+
+  true
+}
+
+// Whether the rope will brush this spot on the next tick.
+pub fn World.is_due(self, spot: Spot) -> Bool {
+  @swath.covers(spot) and @swath.tick_at(spot) == @tick + 1
+}
+
+// Turns the ropes by one tick, and returns true if one has just come under the walker's feet.
+pub fn World.turn_ropes(edit self) -> Bool {
+  spec before = old self
+
+  // What the rope brushes becomes its rhyme, and every other place stays as it is.
+  claim every spot: Spot {
+    was = before.country.word_at(spot)
+    @country.word_at(spot) == if before.is_due(spot) { was.rhyme(before.swath.rope) } else { was }
+  }
+
+  claim @companion
+    == if result { before.companion.rhyme(before.swath.rope) } else { before.companion }
+  claim @walker == before.walker
+  claim if before.tick + 1 < ticks_in_pass {
+    @tick == before.tick + 1
+      and @swing == before.swing
+      and @swath == before.swath
+      and @verse == before.verse
+  } else {
+    @tick == 0 and @swing.rope != before.swing.rope
+  }
+
+  claim if result { before.verse.has(before.companion) }
+
+  if @tick + 1 == ticks_in_pass {
+    @swing = @swing.next()
+    @swath = @swing.aim_at(@walker)
+    @verse = compose(@swath, @country, @walker, @companion)
+    @tick = 0
+    @has_passed = false
+    return false
+  }
+
+  @tick += 1
+  sweep_row(edit @country, @swath, @tick)
+  if @has_passed or @tick < first_sweeping_tick or @swath.tick_at(@walker) > @tick { return false }
+
+  @has_passed = true
+  if not @swath.covers(@walker) { return false }
+  @companion = @companion.rhyme(@swath.rope)
+  true
+}
+
+fn sweep_row(edit country: Country, swath: Swath, tick: Tick) {
+  claim every spot: Spot {
+    was = (old country).word_at(spot)
+    country.word_at(spot)
+      == if swath.covers(spot) and swath.tick_at(spot) == tick {
+        was.rhyme(swath.rope)
+      } else {
+        was
+      }
+  }
+
+  spots = swath.spots()
+  for brushed in spots {
+    invariant every spot: Spot {
+      was = (old country).word_at(spot)
+      is_done = swath.covers(spot) and swath.tick_at(spot) == tick and not _rest.has(spot)
+      country.word_at(spot) == if is_done { was.rhyme(swath.rope) } else { was }
+    }
+
+    if swath.tick_at(brushed) == tick { country.brush(brushed, swath.rope) }
+  }
+}
