@@ -1,0 +1,146 @@
+// The world in time: walking, hopping, tripping, and the words that the walker has found.
+import ./spot { Spot, Way }
+import ./tempo { tick_ms }
+import ./words { Word }
+import ./world { World }
+
+pub const giggle_ms = 1200
+
+// After a hop the walker is on the ground for this long, so hammering the key doesn't keep them up.
+const landing_ms = 120
+
+// A hop that's this late still counts, since people who jump on the beat are as often late as
+// early.
+const grace_ms = 100
+
+// Something to be seen or heard.
+pub type Event =
+  | ticked(tick: Int)
+  | brushed(spot: Spot, was: Word)
+  | blocked(Word)
+  | stepped
+  | found(Word)
+  | cleared
+  | tripped
+
+// Something that's under way, in milliseconds. It's over once `spent` reaches `length`.
+pub data Timer { length: Int = 0, spent: Int = 0 }
+
+pub fn Timer.is_running(self) -> Bool { @spent < @length }
+
+pub fn Timer.progress(self) -> F64 {
+  if @is_running() { F64(@spent) / F64(@length) } else { 1.0 }
+}
+
+pub type Game {
+  pub readonly world: World,
+  pub readonly found: Set<Word>,
+  pub readonly came_from: Spot,
+  pub readonly streak: Int = 0,
+  pub readonly stride: Timer = Timer {},
+  pub readonly flight: Timer = Timer { spent: landing_ms },
+  pub readonly giggle: Timer = Timer {},
+  // This runs from when a rope comes underfoot until the jump is judged.
+  grace: Timer = Timer {},
+  since_tick_ms: Int = 0,
+}
+  claim @streak >= 0
+
+pub fn Game.new(take world: World, found: [Word]) -> Game {
+  Game { came_from: world.walker, found: Set.of(found + [world.companion]), world }
+}
+
+// The world's tick, with the fraction of it that has gone by.
+pub fn Game.smooth_tick(self) -> F64 {
+  F64(@world.tick) + min(F64(@since_tick_ms) / F64(tick_ms(@streak)), 1.0)
+}
+
+// How long until a rope comes underfoot, or none if this one has passed or will miss.
+pub fn Game.ms_to_rope(self) -> Int? {
+  if @world.has_passed or not @world.swath.covers(@world.walker) { return none }
+  ticks = @world.swath.tick_at(@world.walker) - @world.tick
+  max(ticks * tick_ms(@streak) - @since_tick_ms, 0)
+}
+
+// Returns false if the walker can't hop yet.
+pub fn Game.hop(edit self) -> Bool {
+  if @giggle.is_running() or @flight.spent < @flight.length + landing_ms { return false }
+
+  // A coat billows, and lets its wearer down slowly.
+  @flight = Timer { length: if @world.companion == :coat { 620 } else { 480 } }
+  true
+}
+
+// Lets time pass, while the walker takes the first of `ways` that's clear.
+pub fn Game.advance(edit self, ms: Int, ways: [Way]) -> List<Event> {
+  var events = List<Event>()
+  for _ in 0..ms {
+    @stride.spent += 1
+    @flight.spent += 1
+    @giggle.spent += 1
+    if @giggle.is_running() { continue }
+
+    if not @stride.is_running() { @walk(ways, edit events) }
+    @keep_time(edit events)
+    if @grace.is_running() { @judge_jump(edit events) }
+  }
+
+  events
+}
+
+fn Game.walk(edit self, ways: [Way], edit events: List<Event>) {
+  wanted = ways.first() else return
+  start = @world.walker
+  if @world.step(ways.first_where(way => @world.is_clear(way)) else wanted) {
+    @came_from = start
+    @stride = Timer { length: 140 + tick_ms(@streak) }
+    events.push(:stepped)
+    @look_underfoot(edit events)
+  } else {
+    bump = Event.blocked(@world.country.word_at(start.beside(wanted)))
+    if not events.has(bump) { events.push(bump) }
+  }
+}
+
+fn Game.keep_time(edit self, edit events: List<Event>) {
+  @since_tick_ms += 1
+  if @since_tick_ms < tick_ms(@streak) { return }
+  @since_tick_ms = 0
+
+  for spot in @world.swath.spots() {
+    if @world.is_due(spot) { events.push(:brushed(spot, @world.country.word_at(spot))) }
+  }
+
+  if @world.turn_ropes() { @grace = Timer { length: grace_ms } }
+  events.push(:ticked(@world.tick))
+  @look_underfoot(edit events)
+}
+
+fn Game.judge_jump(edit self, edit events: List<Event>) {
+  claim if (old @flight).is_running() { @streak == old @streak + 1 and @giggle == old @giggle }
+  claim if not (old @flight).is_running() and not @grace.is_running() {
+    @streak == 0 and @giggle.is_running()
+  }
+
+  // Tripping costs the streak, and nothing else.
+  claim identical(@world, old @world) and identical(@found, old @found)
+
+  @grace.spent += 1
+  if @flight.is_running() {
+    @grace = Timer {}
+    @streak += 1
+    events.push(:cleared)
+  } else if not @grace.is_running() {
+    @giggle = Timer { length: giggle_ms }
+    @streak = 0
+    events.push(:tripped)
+  }
+}
+
+fn Game.look_underfoot(edit self, edit events: List<Event>) {
+  for word in [@world.country.word_at(@world.walker), @world.companion] {
+    if @found.has(word) { continue }
+    @found.add(word)
+    events.push(:found(word))
+  }
+}

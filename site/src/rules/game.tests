@@ -1,0 +1,79 @@
+import ./country { Country }
+import ./spot { home }
+
+fn new_game() -> Game { Game(World(Country(), home, :boat), []) }
+
+fn Game.wait(edit self, ms: Int) -> ignorable List<Event> { @advance(ms, []) }
+
+fn Game.clear_next_rope(edit self) {
+  while (@ms_to_rope() else 1000) > 150 { @wait(10) }
+  expect @hop()
+  expect @wait(200).has(:cleared)
+}
+
+// The first rope arrives after 27 ticks of 100 ms.
+test "a hop is clean from 479 ms before the rope until 98 ms after" {
+  (hop_at, is_clean) = each((2220, false), (2221, true), (2700, true), (2798, true), (2799, false))
+  var game = new_game()
+  var events = game.wait(hop_at)
+  _ = game.hop()
+  events += game.wait(3200 - hop_at)
+  expect events.count(event => event == :cleared) == (if is_clean { 1 } else { 0 })
+  expect events.has(:tripped) == not is_clean
+}
+
+test "the chant can be kept up with at full speed, where a pass takes 800 ms" {
+  var game = new_game()
+  for _ in 0..30 { game.clear_next_rope() }
+  expect game.streak == 30
+  expect game.wait(800).count(event => event is :ticked(_)) == 32
+}
+
+test "after a trip, everything waits for the giggle and then starts slowly" {
+  var game = new_game()
+  for _ in 0..4 { game.clear_next_rope() }
+  while not game.wait(1).has(:tripped) {}
+  expect game.streak == 0 and not game.hop()
+  expect game.advance(1199, [:north]) == []
+  expect game.wait(1000).count(event => event is :ticked(_)) == 10
+}
+
+test "there's no second hop until the walker has landed" {
+  var game = new_game()
+  expect game.hop()
+  game.wait(599)
+  expect not game.hop()
+  game.wait(1)
+  expect game.hop()
+}
+
+test "a coat keeps the walker up for longer" {
+  companion = each(Word.boat, Word.goat, Word.coat)
+  var game = Game(World(Country(), home, companion), [])
+  expect game.hop()
+  game.wait(600)
+  expect game.flight.is_running() == (companion == :coat)
+}
+
+test "walking finds each word once" {
+  var game = new_game()
+  events = game.advance(960, [:north])
+  expect game.world.walker == Spot { x: 0, y: -4 }
+  expect events.filter(event => event is :found(_)) == [:found(:tray), :found(:bay), :found(:dune)]
+}
+
+test "a blocked walker takes their second choice, or is told what's in the way" {
+  var game = Game(World(Country(), Spot { x: 1, y: 0 }, :goat), [])
+  expect game.advance(50, [:west]) == [:blocked(:bay)]
+  expect game.advance(1, [:west, :east]).has(:stepped)
+  expect game.world.walker == Spot { x: 2, y: 0 }
+}
+
+test "someone who never jumps can still hold any course" (x: i16, y: i16, way: Way) {
+  var game = Game(World(Country(), Spot { x, y }, :coat), [])
+  for _ in 0..3 {
+    start = game.world.walker
+    _ = game.advance(3 * (3200 + giggle_ms), [way])
+    expect game.world.walker != start
+  }
+}
