@@ -1,0 +1,68 @@
+// Every motif and filler, printed once, so that a frame only has to copy them.
+import browser
+import ../rules/words { Word }
+import ./looks { filler_marks, ground }
+import ./marks { Dye }
+import ./motifs { motif }
+import ./press { Pen, crackle, offcut, print, print_off_register }
+
+// There are a few fillers for each word, so that the crackle doesn't plainly repeat.
+pub const filler_variants = 3
+
+pub type Stamps { motifs: List<HTMLCanvasElement>, fillers: List<HTMLCanvasElement> }
+
+// `pixels` is the most that a pace will measure on the screen.
+pub fn Stamps.new(pixels: F64) -> Stamps {
+  var motifs = List<HTMLCanvasElement>(), fillers = List<HTMLCanvasElement>()
+  for word in Word.all {
+    pen = offcut(pixels * 1.3, pixels * 1.3)
+    print_motif(pen, word, 0, 0, pixels * 1.3)
+    motifs.push(pen.canvas)
+    for _ in 0..filler_variants {
+      cloth = offcut(pixels, pixels)
+      cloth.scale(pixels / 100.0, pixels / 100.0)
+      print_filler(cloth, word, fillers.size)
+      fillers.push(cloth.canvas)
+    }
+  }
+
+  Stamps { motifs, fillers }
+}
+
+pub fn Stamps.motif(self, word: Word) -> HTMLCanvasElement { @motifs[Int(word)] }
+
+pub fn Stamps.filler(self, word: Word, variant: Int) -> HTMLCanvasElement {
+  @fillers[Int(word) * filler_variants + variant]
+}
+
+// Fits a motif into a square, with a margin for its outline.
+pub fn print_motif(pen: Pen, word: Word, left: F64, top: F64, side: F64) {
+  pen.save()
+  pen.translate(left, top)
+  pen.scale(side / 112.0, side / 112.0)
+  pen.translate(6, 6)
+  print_off_register(pen, motif(word))
+  pen.restore()
+}
+
+fn print_filler(pen: Pen, word: Word, seed: Int) {
+  pen.global_alpha = 0.4
+  print(pen, filler_marks(word))
+  crackle(pen, 100, 100, vein_dye(word), seed)
+}
+
+fn vein_dye(word: Word) -> Dye {
+  if ground(word).0 is :night | :indigo | :wine | :teal { :sky } else { :night }
+}
+
+// Fills a canvas with a sample of a word's cloth, in a half-drop repeat.
+pub fn print_swatch(pen: Pen, word: Word) {
+  (width, height) = (F64(pen.canvas.width), F64(pen.canvas.height))
+  pen.fill_style = ground(word).0.color
+  pen.fill_rect(0, 0, width, height)
+  crackle(pen, width, height, vein_dye(word), Int(word))
+  side = height * 0.7
+  for (x, y) in [(0.0, 0.0), (1.0, 0.0), (0.5, 0.5), (0.0, 1.0), (1.0, 1.0)] {
+    print_motif(pen, word, x * width - side / 2.0, y * height - side / 2.0, side)
+  }
+}
