@@ -1,17 +1,9 @@
-import browser
-import ./art/stamps { print_swatch }
-import ./rules/words { Word }
+import ./stage { Stage }
 
 view Page() {
-  <main>
-    for word in Word.all {
-      <canvas
-        width="176"
-        height="126"
-        role="img"
-        aria-label={word.name}
-        on.mount={if element.get_context("2d") is some(pen) { print_swatch(pen, word) }}
-      ></canvas>
-    }
+  <main class="cloth light">
+    <div class="field">
+      <Stage/>
+    </div>
   </main>
 }

@@ -1,5 +1,10 @@
-import test_tabs { css, open_tab }
+import test_tabs { css, open_tab, wait }
 
-test "there's a swatch for every word" with test_tabs {
-  expect open_tab("/").count(css("canvas")) == 42
+with test_tabs
+
+test "the bay at home is dyed cobalt" {
+  tab = open_tab("/")
+  wait(100ms)
+  color = tab.color_at(css("#stage"), 645, 560)
+  expect (color.r, color.g, color.b) == (0x1f, 0x62, 0xb4)
 }

@@ -1,0 +1,80 @@
+// Where things appear on the screen. The cloth is draped over a hill, and rolls up over its
+// horizon.
+import vectors { Vec2, vec2 }
+import ../rules/spot { Spot }
+
+// A place on the screen in pixels, or on the ground in paces.
+pub type Point = Vec2<F64>
+
+// These are fractions of the screen's height.
+const horizon_level = 0.38
+pub const focus_level = 0.69
+
+// How much shorter than it is wide a spot looks, at the focus.
+const tilt = 0.8
+
+pub data Lens {
+  width: F64,
+  height: F64,
+  // The place on the ground that the picture is centered on.
+  focus: Point,
+  // How many pixels wide a pace is there.
+  pace: F64,
+  // How many paces it is from there to the horizon.
+  sight: F64,
+}
+
+pub fn Lens.new(width: F64, height: F64, focus: Point) -> Lens {
+  pace = min(width / 6.5, height / 8.8)
+  Lens {
+    width,
+    height,
+    focus,
+    pace,
+    sight: 2.0 * (focus_level - horizon_level) * height / (tilt * pace),
+  }
+}
+
+pub fn middle_of(spot: Spot) -> Point { vec2(F64(spot.x), F64(spot.y)) }
+
+pub fn Lens.horizon_row(self) -> F64 { @focus.y - @sight }
+
+// How many pixels wide a pace is in this row.
+pub fn Lens.pace_at(self, row: F64) -> F64 {
+  @pace * (1.0 + 0.42 * max(row - @focus.y, -@sight) / @sight)
+}
+
+// Anything that's beyond the horizon is put on it.
+pub fn Lens.project(self, ground: Point) -> Point {
+  south = max(ground.y - @focus.y, -@sight)
+  across = (ground.x - @focus.x) * @pace_at(ground.y)
+  level = focus_level * @height + tilt * @pace * (south + south * south / (2.0 * @sight))
+  droop = across * across / (1.7 * max(@width, @height)) * max(1.1 - level / @height, 0.0)
+  vec2(@width / 2.0 + across, level + droop)
+}
+
+// The first and last rows that show.
+pub fn Lens.rows(self) -> (Int, Int) {
+  (
+    @horizon_row().round().to_int_clamped(),
+    (@focus.y + 0.42 * @sight + 1.2).floor().to_int_clamped(),
+  )
+}
+
+// The first and last columns that show in a row.
+pub fn Lens.columns(self, row: Int) -> (Int, Int) {
+  half = @width / 2.0 / @pace_at(F64(row) - 0.5) + 0.2
+  ((@focus.x - half).floor().to_int_clamped(), (@focus.x + half).ceil().to_int_clamped())
+}
+
+test "the rows and columns reach the edges of any screen" (x: i8, y: i8) {
+  (width, height) = each((1280.0, 700.0), (350.0, 720.0), (820.0, 300.0), (3400.0, 1300.0))
+  lens = Lens(width, height, vec2(F64(x), F64(y)) / 7.0)
+  (first_row, last_row) = lens.rows()
+  expect lens.project(vec2(lens.focus.x, F64(last_row) + 0.5)).y >= height
+  for row in first_row..=last_row {
+    (first, last) = lens.columns(row)
+    expect lens.project(vec2(F64(first) - 0.5, F64(row) - 0.5)).x <= 0.0
+    expect lens.project(vec2(F64(last) + 0.5, F64(row) - 0.5)).x >= width
+  }
+}

@@ -1,0 +1,38 @@
+// The whole picture, and what it remembers from one frame to the next.
+import browser
+import ../art/press { Pen }
+import ../art/stamps { Stamps }
+import ../rules/game { Game }
+import ./cloth
+import ./frame { Frame }
+import ./lens { Lens, Point, middle_of }
+import ./things
+
+// `density` is how many of the canvas's pixels there are across each of the page's.
+pub data Screen { width: F64, height: F64, density: F64 }
+
+pub type Scene { pub readonly screen: Screen, stamps: Stamps, focus: Point, seconds: F64 = 0.0 }
+
+pub fn Scene.new(screen: Screen, game: Game) -> Scene {
+  lens = Lens(screen.width, screen.height, middle_of(game.world.walker))
+  Scene { screen, stamps: Stamps(lens.pace * 1.15 * screen.density), focus: lens.focus }
+}
+
+// With `is_calm`, nothing moves that doesn't have to.
+pub fn Scene.advance(edit self, seconds: F64, game: Game, is_calm: Bool) {
+  if not is_calm { @seconds += seconds }
+  @focus = @focus.mix(middle_of(game.world.walker), 1.0 - (-6.0 * seconds).exp())
+}
+
+pub fn Scene.draw(self, pen: Pen, game: Game) {
+  lens = Lens(@screen.width, @screen.height, @focus)
+  frame = Frame { pen, lens, stamps: @stamps, seconds: @seconds }
+  pen.set_transform(@screen.density, 0, 0, @screen.density, 0, 0)
+  pen.line_cap = :round
+  pen.line_join = :round
+
+  pen.clear_rect(0, 0, lens.width, lens.height)
+  words = cloth.in_sight(lens, game.world.country)
+  cloth.draw(frame, words)
+  things.draw(frame, words)
+}

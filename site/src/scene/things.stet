@@ -1,0 +1,36 @@
+// The motifs that stand on the cloth.
+import vectors { vec2 }
+import ../art/looks
+import ../rules/spot { Spot }
+import ../rules/words { Word }
+import ./frame { Frame }
+import ./lens { Point, middle_of }
+
+pub fn draw(frame: Frame, words: Map<Spot, Word>) {
+  for spot, word in words { draw_thing(frame, spot, word, 1.0) }
+}
+
+fn draw_thing(frame: Frame, spot: Spot, word: Word, growth: F64) {
+  place = middle_of(spot) + vec2(0.0, 0.32)
+  pace = frame.lens.pace_at(place.y)
+
+  // Things grow as they come over the horizon.
+  risen = ((F64(spot.y) - frame.lens.horizon_row()) / 1.6).clamp(0.0, 1.0)
+  if risen * growth <= 0.0 { return }
+
+  (shift, lean) = fidget(frame, word, F64((spot.x + 2 * spot.y).floor_mod(8)) / 8.0)
+  foot = frame.lens.project(place) + shift * pace
+  frame.stand(frame.stamps.motif(word), foot, pace * looks.size(word) * risen * growth, lean: lean)
+}
+
+// How far a thing has moved from its place, in paces, and how far it leans.
+fn fidget(frame: Frame, word: Word, phase: F64) -> (Point, F64) {
+  match looks.motion(word) {
+    :still => (vec2(0.0, 0.0), 0.0)
+    :sway => (vec2(0.0, 0.0), 0.07 * frame.wave(0.4, phase))
+    :bob => (vec2(0.0, 0.04 * frame.wave(0.5, phase)), 0.0)
+    :buzz => (vec2(0.1 * frame.wave(0.7, phase), 0.07 * frame.wave(1.4, 3.0 * phase) - 0.08), 0.0)
+    :slither => (vec2(0.14 * frame.wave(0.45, phase), 0.0), 0.14 * frame.wave(0.9, phase))
+    :bounce => (vec2(0.0, -0.1 * frame.wave(0.6, phase).abs()), 0.0)
+  }
+}

@@ -1,0 +1,48 @@
+// The canvas, and the loop that keeps it moving.
+import browser
+import ./scene/scene { Scene, Screen }
+import ./session
+
+// A hidden or busy tab gets no frames, so a longer gap than this is cut short.
+const longest_frame_ms = 100.0
+
+// On a very large or dense screen, the canvas has fewer pixels than the glass.
+const most_pixels = 5_000_000.0
+
+pub view Stage() {
+  <canvas
+    id="stage"
+    role="img"
+    aria-label="A wax-print country, with a giant girl on each horizon turning two skipping ropes"
+    on.mount={await animate(element)}
+  ></canvas>
+}
+
+fn animate(canvas: HTMLCanvasElement) {
+  pen = canvas.get_context("2d", alpha: false) else return
+  var scene = fit_scene(canvas)
+  var last_frame = (await Window.next_frame()).floor()
+  loop {
+    scene.draw(pen, session.game)
+    now = (await Window.next_frame()).floor()
+    ms = (now - last_frame).clamp(0.0, longest_frame_ms)
+    last_frame = now
+
+    if measure(canvas) != scene.screen { scene = fit_scene(canvas) }
+    is_calm = Window.matches_media("(prefers-reduced-motion: reduce)")
+    scene.advance(ms / 1000.0, session.game, is_calm)
+  }
+}
+
+fn measure(canvas: HTMLCanvasElement) -> Screen {
+  (width, height) = (F64(max(canvas.client_width, 100)), F64(max(canvas.client_height, 100)))
+  densest = min((most_pixels / (width * height)).sqrt(), 2.0)
+  Screen { width, height, density: min(window.device_pixel_ratio, densest) }
+}
+
+fn fit_scene(canvas: HTMLCanvasElement) -> Scene {
+  screen = measure(canvas)
+  canvas.width = (screen.width * screen.density).to_int_clamped()
+  canvas.height = (screen.height * screen.density).to_int_clamped()
+  Scene(screen, session.game)
+}
