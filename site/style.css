@@ -45,3 +45,107 @@
   height: 100%;
   touch-action: none;
 }
+
+/* What lies over the picture looks like the maker's labels on a bolt of cloth. */
+.label,
+.field button {
+  border: 2px solid var(--ink);
+  border-radius: 12px;
+  background: var(--cream);
+  color: var(--ink);
+  box-shadow: 3px 3px 0 var(--ink);
+}
+
+.field button {
+  font-weight: 700;
+}
+
+.field button:hover {
+  background: var(--gold);
+  color: var(--ink);
+}
+
+.cloth:focus-visible {
+  outline: none;
+}
+
+.welcome {
+  position: absolute;
+  top: 3%;
+  left: 50%;
+  translate: -50%;
+  display: grid;
+  justify-items: center;
+  gap: 0.55rem;
+  width: min(32rem, 94%);
+  padding: 1.1rem 1.4rem 1.3rem;
+  border-radius: 26px;
+  outline: 3px dotted var(--madder);
+  outline-offset: -10px;
+  text-align: center;
+  font-size: 0.95rem;
+  line-height: 1.35;
+}
+
+.welcome > * {
+  margin: 0;
+}
+
+.welcome h1 {
+  color: var(--night);
+  font-size: clamp(1.5rem, 6.4vmin, 2.7rem);
+  font-weight: 800;
+  line-height: 1.1;
+  text-shadow: 2px 2px 0 var(--gold);
+}
+
+.field .go {
+  padding: 0.45em 1.5em;
+  background: var(--madder);
+  color: var(--cream);
+  font-size: 1.15rem;
+}
+
+.for-touch {
+  display: none;
+}
+
+.whereabouts {
+  position: absolute;
+  bottom: 12px;
+  left: 12px;
+  margin: 0;
+  padding: 0.35rem 0.75rem;
+  pointer-events: none;
+}
+
+.tools {
+  position: absolute;
+  right: 112px;
+  bottom: 12px;
+  display: flex;
+  gap: 8px;
+}
+
+.field .hop {
+  position: absolute;
+  right: 12px;
+  bottom: 12px;
+  width: 86px;
+  height: 86px;
+  border-radius: 50%;
+  background: var(--gold);
+  font-size: 1.25rem;
+  touch-action: none;
+}
+
+@media (pointer: coarse) {
+  .for-keys { display: none; }
+  .for-touch { display: block; }
+}
+
+@media (max-width: 700px) {
+  .tools { inset: 8px 10px auto auto; }
+  .whereabouts { max-width: calc(100% - 122px); font-size: 0.75rem; }
+  .welcome { font-size: 0.8rem; top: 1.5%; }
+}

@@ -1,9 +1,36 @@
+// Boat, Goat, Coat: a wax-print country, swept by two skipping ropes that make things rhyme.
+import ./panels { Dashboard, Welcome }
+import ./rules/steering { way_for_key }
+import ./session
 import ./stage { Stage }
 
 view Page() {
-  <main class="cloth light">
+  <main class="cloth light" on.keydown={key_down(event)} on.keyup={key_up(event)}>
     <div class="field">
       <Stage/>
+      if session.phase == :playing { <Dashboard/> } else { <Welcome/> }
     </div>
   </main>
+}
+
+fn key_down(event: KeyEvent) {
+  if session.phase != :playing or event.ctrl or event.alt or event.meta { return }
+  if way_for_key(event.code) is some(way) {
+    if not event.repeat { session.press(way) }
+  } else if event.key == " " {
+    if not event.repeat { session.hop() }
+  } else if event.key == "Escape" {
+    session.pause()
+  } else {
+    return
+  }
+
+  event.prevent_default()
+}
+
+fn key_up(event: KeyEvent) {
+  if way_for_key(event.code) is some(way) { session.release(way) }
+
+  // Otherwise a hop would also press whichever button was clicked last.
+  if event.key == " " and session.phase == :playing { event.prevent_default() }
 }

@@ -1,5 +1,6 @@
 // The canvas, and the loop that keeps it moving.
 import browser
+import ./scene/lens { focus_level }
 import ./scene/scene { Scene, Screen }
 import ./session
 
@@ -10,10 +11,32 @@ const longest_frame_ms = 100.0
 const most_pixels = 5_000_000.0
 
 pub view Stage() {
+  // The finger or mouse that's leading the walker.
+  var leader: Int? = none
+
+  fn lead(event: PointerEvent) {
+    if event.id == @leader {
+      session.point(event.x - event.width / 2.0, event.y - event.height * focus_level)
+    }
+  }
+
+  fn let_go(event: PointerEvent) {
+    if event.id != @leader { return }
+    @leader = none
+    session.lift_pointer()
+  }
+
   <canvas
     id="stage"
     role="img"
     aria-label="A wax-print country, with a giant girl on each horizon turning two skipping ropes"
+    on.pointerdown={
+      if event.button == 0 { @leader = event.id }
+      lead(event)
+    }
+    on.pointermove={lead(event)}
+    on.pointerup={let_go(event)}
+    on.pointercancel={let_go(event)}
     on.mount={await animate(element)}
   ></canvas>
 }
@@ -28,6 +51,7 @@ fn animate(canvas: HTMLCanvasElement) {
     ms = (now - last_frame).clamp(0.0, longest_frame_ms)
     last_frame = now
 
+    _ = session.advance(ms.to_int_clamped())
     if measure(canvas) != scene.screen { scene = fit_scene(canvas) }
     is_calm = Window.matches_media("(prefers-reduced-motion: reduce)")
     scene.advance(ms / 1000.0, session.game, is_calm)

@@ -328,11 +328,3 @@ pub fn motif(word: Word) -> List<Mark> {
     ]
   }
 }
-
-// Wherever there's a goat, there's a mountain to have got up.
-pub const crag: List<Mark> = [
-  :shape(:indigo, "M2 92L20 52L26 54L36 8H64L72 44L78 42L98 92Z"),
-  :shape(:cream, "M36 8H64L69 30L59 24L50 35L41 24L31 31Z"),
-  :line(:ochre, "M26 66L38 54L50 66L62 54L74 66"),
-  :dots(:cream, "M18 85L36 70L50 83L64 70L83 86"),
-]

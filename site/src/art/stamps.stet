@@ -2,32 +2,33 @@
 import browser
 import ../rules/words { Word }
 import ./looks { filler_marks, ground }
-import ./marks { Dye }
+import ./marks { Dye, Mark }
+import ./pieces { Piece }
 import ./motifs { motif }
 import ./press { Pen, crackle, offcut, print, print_off_register }
 
 // There are a few fillers for each word, so that the crackle doesn't plainly repeat.
 pub const filler_variants = 3
 
-pub type Stamps { motifs: List<HTMLCanvasElement>, fillers: List<HTMLCanvasElement> }
+pub type Stamps {
+  motifs: List<HTMLCanvasElement>,
+  pieces: List<HTMLCanvasElement>,
+  fillers: List<HTMLCanvasElement>,
+}
 
 // `pixels` is the most that a pace will measure on the screen.
 pub fn Stamps.new(pixels: F64) -> Stamps {
-  var motifs = List<HTMLCanvasElement>(), fillers = List<HTMLCanvasElement>()
-  for word in Word.all {
-    pen = offcut(pixels * 1.3, pixels * 1.3)
-    print_motif(pen, word, 0, 0, pixels * 1.3)
-    motifs.push(pen.canvas)
-    for _ in 0..filler_variants {
-      cloth = offcut(pixels, pixels)
-      cloth.scale(pixels / 100.0, pixels / 100.0)
-      print_filler(cloth, word, fillers.size)
-      fillers.push(cloth.canvas)
-    }
+  Stamps {
+    motifs: Word.all.map(word => cut_stamp(motif(word), pixels * 1.2)),
+    pieces: Piece.all.map(piece => cut_stamp(piece.marks(), pixels * 1.6)),
+    fillers: List.filled_by(
+      Word.all.size * filler_variants,
+      i => cut_filler(Word.all[i / filler_variants], i, pixels),
+    ),
   }
-
-  Stamps { motifs, fillers }
 }
+
+pub fn Stamps.piece(self, piece: Piece) -> HTMLCanvasElement { @pieces[Int(piece)] }
 
 pub fn Stamps.motif(self, word: Word) -> HTMLCanvasElement { @motifs[Int(word)] }
 
@@ -35,20 +36,29 @@ pub fn Stamps.filler(self, word: Word, variant: Int) -> HTMLCanvasElement {
   @fillers[Int(word) * filler_variants + variant]
 }
 
-// Fits a motif into a square, with a margin for its outline.
-pub fn print_motif(pen: Pen, word: Word, left: F64, top: F64, side: F64) {
+fn cut_stamp(marks: [Mark], side: F64) -> HTMLCanvasElement {
+  pen = offcut(side, side)
+  print_square(pen, marks, 0, 0, side)
+  pen.canvas
+}
+
+// Fits a picture into a square, with a margin for its outline.
+pub fn print_square(pen: Pen, marks: [Mark], left: F64, top: F64, side: F64) {
   pen.save()
   pen.translate(left, top)
   pen.scale(side / 112.0, side / 112.0)
   pen.translate(6, 6)
-  print_off_register(pen, motif(word))
+  print_off_register(pen, marks)
   pen.restore()
 }
 
-fn print_filler(pen: Pen, word: Word, seed: Int) {
+fn cut_filler(word: Word, seed: Int, side: F64) -> HTMLCanvasElement {
+  pen = offcut(side, side)
+  pen.scale(side / 100.0, side / 100.0)
   pen.global_alpha = 0.4
   print(pen, filler_marks(word))
   crackle(pen, 100, 100, vein_dye(word), seed)
+  pen.canvas
 }
 
 fn vein_dye(word: Word) -> Dye {
@@ -63,6 +73,6 @@ pub fn print_swatch(pen: Pen, word: Word) {
   crackle(pen, width, height, vein_dye(word), Int(word))
   side = height * 0.7
   for (x, y) in [(0.0, 0.0), (1.0, 0.0), (0.5, 0.5), (0.0, 1.0), (1.0, 1.0)] {
-    print_motif(pen, word, x * width - side / 2.0, y * height - side / 2.0, side)
+    print_square(pen, motif(word), x * width - side / 2.0, y * height - side / 2.0, side)
   }
 }

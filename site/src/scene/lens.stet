@@ -8,7 +8,7 @@ pub type Point = Vec2<F64>
 
 // These are fractions of the screen's height.
 const horizon_level = 0.38
-pub const focus_level = 0.69
+pub const focus_level = 0.68
 
 // How much shorter than it is wide a spot looks, at the focus.
 const tilt = 0.8
@@ -25,7 +25,7 @@ pub data Lens {
 }
 
 pub fn Lens.new(width: F64, height: F64, focus: Point) -> Lens {
-  pace = min(width / 6.5, height / 8.8)
+  pace = min(width / 6.5, height / 9.4)
   Lens {
     width,
     height,

@@ -7,11 +7,18 @@ import ./cloth
 import ./frame { Frame }
 import ./lens { Lens, Point, middle_of }
 import ./things
+import ./walker { Poise }
 
 // `density` is how many of the canvas's pixels there are across each of the page's.
 pub data Screen { width: F64, height: F64, density: F64 }
 
-pub type Scene { pub readonly screen: Screen, stamps: Stamps, focus: Point, seconds: F64 = 0.0 }
+pub type Scene {
+  pub readonly screen: Screen,
+  stamps: Stamps,
+  focus: Point,
+  poise: Poise = Poise {},
+  seconds: F64 = 0.0,
+}
 
 pub fn Scene.new(screen: Screen, game: Game) -> Scene {
   lens = Lens(screen.width, screen.height, middle_of(game.world.walker))
@@ -21,7 +28,8 @@ pub fn Scene.new(screen: Screen, game: Game) -> Scene {
 // With `is_calm`, nothing moves that doesn't have to.
 pub fn Scene.advance(edit self, seconds: F64, game: Game, is_calm: Bool) {
   if not is_calm { @seconds += seconds }
-  @focus = @focus.mix(middle_of(game.world.walker), 1.0 - (-6.0 * seconds).exp())
+  @poise.advance(seconds, game)
+  @focus = @focus.mix(walker.place(game), 1.0 - (-6.0 * seconds).exp())
 }
 
 pub fn Scene.draw(self, pen: Pen, game: Game) {
@@ -35,4 +43,5 @@ pub fn Scene.draw(self, pen: Pen, game: Game) {
   words = cloth.in_sight(lens, game.world.country)
   cloth.draw(frame, words)
   things.draw(frame, words)
+  walker.draw(frame, game, @poise)
 }
