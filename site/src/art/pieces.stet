@@ -1,7 +1,7 @@
 // The small pictures that aren't words. Like a motif, each stands on y = 92 in a square of 100.
 import ./marks { Mark, disc, oval }
 
-pub type Piece = child | child_reaching | child_in_coat | hull | sail | calabash | crag
+pub type Piece = child | child_reaching | child_in_coat | hull | sail | calabash | crag | cloud
 
 const legs: List<Mark> = [:band(:bark, 5, "M44 74V89H40M57 74V89H62")]
 
@@ -43,6 +43,14 @@ pub fn Piece.marks(self) -> List<Mark> {
     :calabash => [
       :shape(:ochre, "M14 64H86Q82 94 50 94Q18 94 14 64Z"),
       :dots(:ink, "M26 74Q50 84 76 74"),
+    ]
+    :cloud => [
+      :shape(
+        :sky,
+        "M12 90C-4 90 -2 68 16 70C14 48 40 46 44 56C52 36 80 44 76 64C104 58 106 90 86 90Z",
+      ),
+      :line(:indigo, "M24 80C18 62 40 58 40 72Q38 80 32 75M54 78C46 56 70 52 68 68Q66 75 60 70"),
+      :dots(:cream, "M74 81Q92 84 88 70"),
     ]
     :crag => [
       :shape(:indigo, "M2 92L20 52L26 54L34 8H66L72 44L78 42L98 92Z"),

@@ -35,3 +35,9 @@ pub fn Frame.stand(self, stamp: HTMLCanvasElement, foot: Point, side: F64, lean:
 pub fn Frame.wave(self, rate: F64, phase: F64 = 0.0) -> F64 {
   ((@seconds * rate + phase) * tau).sin()
 }
+
+pub fn path_through(points: [Point]) -> Path2D {
+  path = Path2D()
+  for point in points { path.line_to(point.x, point.y) }
+  path
+}

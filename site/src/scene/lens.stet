@@ -49,8 +49,15 @@ pub fn Lens.project(self, ground: Point) -> Point {
   south = max(ground.y - @focus.y, -@sight)
   across = (ground.x - @focus.x) * @pace_at(ground.y)
   level = focus_level * @height + tilt * @pace * (south + south * south / (2.0 * @sight))
-  droop = across * across / (1.7 * max(@width, @height)) * max(1.1 - level / @height, 0.0)
-  vec2(@width / 2.0 + across, level + droop)
+  vec2(@width / 2.0 + across, @drooped(level, across))
+}
+
+// How far down the screen the horizon is, this many pixels to either side of the middle.
+pub fn Lens.horizon_at(self, across: F64) -> F64 { @drooped(horizon_level * @height, across) }
+
+fn Lens.drooped(self, level: F64, across: F64) -> F64 {
+  out = across / max(@width / 2.0, 0.7 * @height)
+  level + 0.26 * out * out * max(1.1 * @height - level, 0.0)
 }
 
 // The first and last rows that show.

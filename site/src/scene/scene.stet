@@ -1,11 +1,14 @@
 // The whole picture, and what it remembers from one frame to the next.
 import browser
+import ../art/portraits { Girl }
 import ../art/press { Pen }
 import ../art/stamps { Stamps }
 import ../rules/game { Game }
 import ./cloth
 import ./frame { Frame }
+import ./girls { Portrait }
 import ./lens { Lens, Point, middle_of }
+import ./sky
 import ./things
 import ./walker { Poise }
 
@@ -15,6 +18,8 @@ pub data Screen { width: F64, height: F64, density: F64 }
 pub type Scene {
   pub readonly screen: Screen,
   stamps: Stamps,
+  backdrop: HTMLCanvasElement,
+  portraits: List<Portrait>,
   focus: Point,
   poise: Poise = Poise {},
   seconds: F64 = 0.0,
@@ -22,7 +27,13 @@ pub type Scene {
 
 pub fn Scene.new(screen: Screen, game: Game) -> Scene {
   lens = Lens(screen.width, screen.height, middle_of(game.world.walker))
-  Scene { screen, stamps: Stamps(lens.pace * 1.15 * screen.density), focus: lens.focus }
+  Scene {
+    screen,
+    stamps: Stamps(lens.pace * 1.15 * screen.density),
+    backdrop: sky.print_sky(lens, screen.density),
+    portraits: Girl.all.map(girl => Portrait(girl, lens, screen.density)),
+    focus: lens.focus,
+  }
 }
 
 // With `is_calm`, nothing moves that doesn't have to.
@@ -39,7 +50,10 @@ pub fn Scene.draw(self, pen: Pen, game: Game) {
   pen.line_cap = :round
   pen.line_join = :round
 
-  pen.clear_rect(0, 0, lens.width, lens.height)
+  sky.draw(frame, @backdrop)
+  for portrait in @portraits { portrait.draw(frame, game) }
+  sky.draw_low_clouds(frame)
+
   words = cloth.in_sight(lens, game.world.country)
   cloth.draw(frame, words)
   things.draw(frame, words)
