@@ -1,7 +1,8 @@
 // The world in time: walking, hopping, tripping, and the words that the walker has found.
 import ./spot { Spot, Way }
+import ./swath { ticks_in_pass }
 import ./tempo { tick_ms }
-import ./words { Word }
+import ./words { Rope, Word }
 import ./world { World }
 
 pub const giggle_ms = 1200
@@ -53,6 +54,11 @@ pub fn Game.new(take world: World, found: [Word]) -> Game {
 // The world's tick, with the fraction of it that has gone by.
 pub fn Game.smooth_tick(self) -> F64 {
   F64(@world.tick) + min(F64(@since_tick_ms) / F64(tick_ms(@streak)), 1.0)
+}
+
+// The same, counted from the start of this rope's latest pass.
+pub fn Game.rope_tick(self, rope: Rope) -> F64 {
+  @smooth_tick() + (if rope == @world.swath.rope { 0.0 } else { F64(ticks_in_pass) })
 }
 
 // How long until a rope comes underfoot, or none if this one has passed or will miss.

@@ -39,7 +39,7 @@ fn sheet(scale: F64, height: F64, print: fn(Pen)) -> HTMLCanvasElement {
 pub fn stature(lens: Lens) -> F64 { min(lens.height / 700.0, lens.width / 660.0) }
 
 pub fn on_screen(lens: Lens, girl: Girl, on_sheet: Point) -> Point {
-  across = lens.width / 2.0 - (meets_horizon.x - 22.0) * stature(lens)
+  across = lens.width / 2.0 - (meets_horizon.x - 10.0) * stature(lens)
   west = vec2(lens.width / 2.0 - across, lens.horizon_at(across))
     + (on_sheet - meets_horizon) * stature(lens)
   if girl == :western { west } else { vec2(lens.width - west.x, west.y) }
@@ -47,8 +47,7 @@ pub fn on_screen(lens: Lens, girl: Girl, on_sheet: Point) -> Point {
 
 // Each hand goes round once in two passes, and is lowest as its rope crosses the walker's row.
 pub fn hand(game: Game, rope: Rope) -> Point {
-  tick = game.smooth_tick() + (if rope == game.world.swath.rope { 0.0 } else { F64(ticks_in_pass) })
-  angle = tau * (tick - F64(middle_tick)) / F64(2 * ticks_in_pass)
+  angle = tau * (game.rope_tick(rope) - F64(middle_tick)) / F64(2 * ticks_in_pass)
   vec2(250.0 + 16.0 * angle.sin(), 205.0 + 50.0 * angle.cos())
 }
 

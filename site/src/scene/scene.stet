@@ -8,6 +8,7 @@ import ./cloth
 import ./frame { Frame }
 import ./girls { Portrait }
 import ./lens { Lens, Point, middle_of }
+import ./ropes { Aims }
 import ./sky
 import ./things
 import ./walker { Poise }
@@ -21,6 +22,7 @@ pub type Scene {
   backdrop: HTMLCanvasElement,
   portraits: List<Portrait>,
   focus: Point,
+  aims: Aims,
   poise: Poise = Poise {},
   seconds: F64 = 0.0,
 }
@@ -33,12 +35,14 @@ pub fn Scene.new(screen: Screen, game: Game) -> Scene {
     backdrop: sky.print_sky(lens, screen.density),
     portraits: Girl.all.map(girl => Portrait(girl, lens, screen.density)),
     focus: lens.focus,
+    aims: Aims(game),
   }
 }
 
 // With `is_calm`, nothing moves that doesn't have to.
 pub fn Scene.advance(edit self, seconds: F64, game: Game, is_calm: Bool) {
   if not is_calm { @seconds += seconds }
+  @aims.advance(seconds, game)
   @poise.advance(seconds, game)
   @focus = @focus.mix(walker.place(game), 1.0 - (-6.0 * seconds).exp())
 }
@@ -56,6 +60,9 @@ pub fn Scene.draw(self, pen: Pen, game: Game) {
 
   words = cloth.in_sight(lens, game.world.country)
   cloth.draw(frame, words)
+  @aims.draw_chalk(frame, game)
   things.draw(frame, words)
+  @aims.draw_rope(frame, game, :back)
+  @aims.draw_rope(frame, game, :onward)
   walker.draw(frame, game, @poise)
 }
