@@ -11,7 +11,7 @@
   --gold: #f9c834;
   --ochre: #e09a1a;
   --madder: #b62b27;
-  --rose: #ee9484;
+  --cobalt: #1f62b4;
   --font-sans: Rockwell, "Roboto Slab", Georgia, "DejaVu Serif", serif;
   --font-heading: var(--font-sans);
   --hem: clamp(34px, 7.2vmin, 76px);
@@ -148,4 +148,65 @@
   .tools { inset: 8px 10px auto auto; }
   .whereabouts { max-width: calc(100% - 122px); font-size: 0.75rem; }
   .welcome { font-size: 0.8rem; top: 1.5%; }
+}
+
+/* The chant. Its letters shrink as a verse grows, so that every line always fits. */
+.hem {
+  --dye: var(--gold);
+  --stripe: var(--madder);
+  --room: 100vw;
+  --largest: calc(var(--selvedge) * 0.5);
+  display: flex;
+  align-items: center;
+  justify-content: space-evenly;
+  margin: 0;
+  padding: 0;
+  list-style: none;
+  background:
+    radial-gradient(circle closest-side, var(--dye) 22%, var(--night) 26% 42%, var(--stripe) 46% 66%, transparent 70%)
+    center / var(--selvedge) var(--selvedge) repeat-x;
+  color: var(--dye);
+  font-size: min(var(--largest), var(--room) / max(var(--lines), 1) / 11.5);
+  font-weight: 800;
+  line-height: 1;
+  white-space: nowrap;
+}
+
+.hem.back { --dye: var(--cream); --stripe: var(--cobalt); }
+.hem.top { grid-area: top; --largest: calc(var(--hem) * 0.44); padding-bottom: 3px; }
+.hem.bottom { grid-area: bottom; --largest: calc(var(--hem) * 0.33); }
+.hem.left { grid-area: left; rotate: 180deg; }
+.hem.right { grid-area: right; }
+
+.hem.left,
+.hem.right {
+  --room: calc(100dvh - 2 * var(--hem));
+  background-repeat: repeat-y;
+  writing-mode: vertical-rl;
+}
+
+.hem li {
+  display: flex;
+  align-items: center;
+  gap: 0.35em;
+  block-size: 86%;
+  margin: 0;
+  padding-inline: 0.5em;
+  border-radius: 1em;
+  background: var(--night);
+}
+
+.hem li.sung {
+  background: var(--dye);
+  color: var(--night);
+}
+
+.hem canvas {
+  display: none;
+  width: 1.65em;
+  height: 1.65em;
+}
+
+@media (min-aspect-ratio: 3 / 2) and (min-width: 760px) {
+  .hem:is(.top, .bottom) canvas { display: block; }
 }

@@ -1,4 +1,5 @@
 // Boat, Goat, Coat: a wax-print country, swept by two skipping ropes that make things rhyme.
+import ./border { Border }
 import ./panels { Dashboard, Welcome }
 import ./rules/steering { way_for_key }
 import ./session
@@ -6,6 +7,7 @@ import ./stage { Stage }
 
 view Page() {
   <main class="cloth light" on.keydown={key_down(event)} on.keyup={key_up(event)}>
+    <Border/>
     <div class="field">
       <Stage/>
       if session.phase == :playing { <Dashboard/> } else { <Welcome/> }

@@ -1,0 +1,47 @@
+// The chant, which runs round the border of the cloth.
+import browser
+import ./art/motifs { motif }
+import ./art/stamps { print_square }
+import ./rules/hems { Hem, lines_on }
+import ./rules/verse { line_for }
+import ./rules/words { Word }
+import ./session
+
+live verse = session.game.world.verse
+live rope = session.game.world.swath.rope
+
+// The lines along the top are sung one to a beat.
+live sung_line = session.game.world.tick / 8
+
+pub view Border() {
+  for hem in Hem.all { <Lines hem={hem}/> }
+}
+
+view Lines(hem: Hem) {
+  live words = lines_on(hem, @verse)
+
+  <ul
+    class="hem {hem.name} {@rope.name}"
+    style.--lines={@words.size}
+    aria-label="The chant, on the {hem.name} border"
+  >
+    for i, word in @words key line_for(word, @rope) {
+      <li class.sung={hem == :top and i == @sung_line}>
+        <Emblem word={word}/>
+        {line_for(word, @rope)}
+        <Emblem word={word.rhyme(@rope)}/>
+      </li>
+    }
+  </ul>
+}
+
+view Emblem(word: Word) {
+  <canvas
+    width="80"
+    height="80"
+    aria-hidden="true"
+    on.mount={
+      if element.get_context("2d") is some(pen) { print_square(pen, motif(word), 0, 0, 80) }
+    }
+  ></canvas>
+}

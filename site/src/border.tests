@@ -1,0 +1,20 @@
+import test_tabs { css, wait }
+import ./helpers { start_game }
+
+with test_tabs
+
+test "the border announces all that the first rope will change, beginning with the boat" {
+  lines = start_game().texts(css(".hem li"))
+  expect lines[0] == "boat to goat"
+  expect lines.sorted() == [
+    "bay to tray", "boat to goat", "dune to moon", "flower to tower", "shell to bell",
+    "tray to spray", "trees to bees",
+  ]
+}
+
+test "the second rope's chant goes backward" {
+  tab = start_game()
+  wait(4600ms)
+  lines = tab.texts(css(".hem.back li"))
+  expect lines[0] == "goat to boat" and lines.has("bell to shell") and lines.has("lake to rake")
+}
