@@ -7,7 +7,7 @@ test "the border announces all that the first rope will change, beginning with t
   lines = start_game().texts(css(".hem li"))
   expect lines[0] == "boat to goat"
   expect lines.sorted() == [
-    "bay to tray", "boat to goat", "dune to moon", "flower to tower", "shell to bell",
+    "bay to tray", "boat to goat", "dune to moon", "lake to snake", "mountain to fountain",
     "tray to spray", "trees to bees",
   ]
 }
@@ -16,5 +16,5 @@ test "the second rope's chant goes backward" {
   tab = start_game()
   wait(4600ms)
   lines = tab.texts(css(".hem.back li"))
-  expect lines[0] == "goat to boat" and lines.has("bell to shell") and lines.has("lake to rake")
+  expect lines[0] == "goat to boat" and lines.has("snake to lake") and lines.has("flower to shower")
 }

@@ -8,8 +8,8 @@ const patch_paces = 5
 // The patches round home are laid out by hand, with home in the middle.
 const home_patches: List<List<Word>> = [
   [:dune, :mountain, :mountain, :flower, :rocks],
-  [:jar, :trees, :dune, :lake, :trees],
-  [:trees, :flower, :bay, :shell, :mat],
+  [:jar, :mountain, :dune, :flower, :trees],
+  [:dune, :trees, :bay, :lake, :dune],
   [:mat, :dune, :bay, :bay, :boat],
   [:rocks, :shell, :bay, :bay, :whale],
 ]

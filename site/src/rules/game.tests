@@ -63,10 +63,10 @@ test "walking finds each word once" {
 }
 
 test "a blocked walker takes their second choice, or is told what's in the way" {
-  var game = Game(World(Country(), Spot { x: 1, y: 0 }, :goat), [])
-  expect game.advance(50, [:west]) == [:blocked(:bay)]
-  expect game.advance(1, [:west, :east]).has(:stepped)
-  expect game.world.walker == Spot { x: 2, y: 0 }
+  var game = Game(World(Country(), Spot { x: 1, y: -1 }, :goat), [])
+  expect game.advance(50, [:east]) == [:blocked(:lake)]
+  expect game.advance(1, [:east, :west]).has(:stepped)
+  expect game.world.walker == Spot { x: 0, y: -1 }
 }
 
 test "someone who never jumps can still hold any course" (x: i16, y: i16, way: Way) {

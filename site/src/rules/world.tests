@@ -21,10 +21,10 @@ test "the first rope turns the boat into a goat, as it reaches the walker" {
 test "only a boat crosses water, and only a goat climbs" {
   companion = each(Word.boat, Word.goat, Word.coat)
   expect World(Country(), home, companion).is_clear(:east) == (companion == :boat)
-  by_the_trees = World(Country(), Spot { x: -1, y: -4 }, companion)
-  expect by_the_trees.country.word_at(Spot { x: -2, y: -4 }) == :trees
-  expect by_the_trees.is_clear(:west) == (companion == :goat)
-  expect by_the_trees.is_clear(:east)
+  in_foothills = World(Country(), Spot { x: -1, y: -4 }, companion)
+  expect in_foothills.country.word_at(Spot { x: -2, y: -4 }) == :mountain
+  expect in_foothills.is_clear(:west) == (companion == :goat)
+  expect in_foothills.is_clear(:east)
 }
 
 test "a rope follows the walker until its aim is fixed" {
