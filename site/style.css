@@ -15,7 +15,7 @@
   --font-sans: Rockwell, "Roboto Slab", Georgia, "DejaVu Serif", serif;
   --font-heading: var(--font-sans);
   --hem: clamp(34px, 7.2vmin, 76px);
-  --selvedge: clamp(16px, 3.8vmin, 40px);
+  --selvedge: clamp(19px, 3.8vmin, 40px);
 }
 
 .cloth {
@@ -110,13 +110,60 @@
   display: none;
 }
 
-.whereabouts {
+.situation {
   position: absolute;
   bottom: 12px;
   left: 12px;
-  margin: 0;
-  padding: 0.35rem 0.75rem;
+}
+
+.situation.blocked {
+  background: var(--gold);
+}
+
+.tally {
+  position: absolute;
+  top: 8px;
+  left: 50%;
+  translate: -50%;
+  justify-items: center;
+  white-space: nowrap;
+}
+
+.situation,
+.tally {
+  display: grid;
+  gap: 2px;
+  padding: 0.4em 0.8em;
+  line-height: 1.25;
   pointer-events: none;
+}
+
+.label small {
+  color: inherit;
+  font-size: 0.85em;
+}
+
+.label kbd {
+  border: 0;
+  background: var(--night);
+  color: var(--cream);
+  font: inherit;
+}
+
+.beads {
+  display: flex;
+  gap: 0.12em;
+}
+
+.beads i {
+  width: 0.7em;
+  height: 0.7em;
+  border: 1.5px solid var(--ink);
+  border-radius: 50%;
+}
+
+.beads .lit {
+  background: var(--madder);
 }
 
 .tools {
@@ -145,8 +192,9 @@
 }
 
 @media (max-width: 700px) {
+  .tally { left: 8px; translate: none; font-size: 0.75rem; }
   .tools { inset: 8px 10px auto auto; }
-  .whereabouts { max-width: calc(100% - 122px); font-size: 0.75rem; }
+  .situation { max-width: calc(100% - 122px); font-size: 0.75rem; }
   .welcome { font-size: 0.8rem; top: 1.5%; }
 }
 
@@ -189,11 +237,17 @@
   display: flex;
   align-items: center;
   gap: 0.35em;
-  block-size: 86%;
+  block-size: 80%;
   margin: 0;
   padding-inline: 0.5em;
   border-radius: 1em;
   background: var(--night);
+  box-shadow: inset 0 0 0 1.5px var(--stripe);
+}
+
+.hem:is(.left, .right) li {
+  margin-block-end: 3px;
+  box-shadow: none;
 }
 
 .hem li.sung {

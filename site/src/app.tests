@@ -43,3 +43,34 @@ test "leaving the tab pauses the game, and lets go of the keys" {
   wait(600ms)
   expect tab.is_visible("1 south of home")
 }
+
+// The first rope comes at 2.7 s. After a clean jump the second comes 32 ticks of 90 ms later.
+test "Space and the Hop button both clear a rope, and a trip starts the count again" {
+  tab = start_game()
+  wait(2500ms)
+  tab.press("space")
+  wait(2900ms)
+  expect text_of(tab, ".tally") == "1 clean jump strolling · best 1"
+  expect tab.is_visible("Your goat can climb anything.")
+  tab.tap("Hop")
+  wait(400ms)
+  expect text_of(tab, ".tally") == "2 clean jumps strolling · best 2"
+  expect tab.count(css(".beads .lit")) == 2 and tab.is_visible("Your boat can cross water.")
+  wait(2700ms)
+  expect text_of(tab, ".tally") == "0 clean jumps slowly · best 2"
+}
+
+test "a goat that comes to a lake is told to wait" {
+  tab = start_game()
+  tab.press("right")
+  wait(2500ms)
+  tab.press("space")
+  wait(800ms)
+  tab.key_down("right")
+  wait(1200ms)
+  expect text_of(tab, ".situation") == "Wait for a rope to change the lake. 5 east of home"
+  tab.key_up("right")
+  tab.press("left")
+  wait(100ms)
+  expect text_of(tab, ".situation") == "Your goat can climb anything. 4 east of home"
+}

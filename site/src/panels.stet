@@ -1,5 +1,7 @@
 // The words and buttons that lie over the picture.
 import icons { Icon }
+import ./rules/tempo { full_speed_streak, pace_name }
+import ./rules/words { Word }
 import ./session
 
 pub view Welcome() {
@@ -19,7 +21,8 @@ pub view Welcome() {
 }
 
 pub view Dashboard() {
-  <p class="whereabouts label">{session.game.world.walker.whereabouts()}</p>
+  <Tally/>
+  <Situation/>
   <div class="tools">
     <button aria-label="Pause" on.click={session.pause()}><Icon name={icons.pause}/></button>
   </div>
@@ -32,4 +35,38 @@ pub view Dashboard() {
   >
     "Hop"
   </button>
+}
+
+view Tally() {
+  live streak = session.game.streak
+
+  <div class="tally label">
+    <strong>{@streak.with_noun("clean jump", "clean jumps")}</strong>
+    <div class="beads" aria-hidden="true">
+      for bead in 0..full_speed_streak { <i class.lit={bead < @streak}></i> }
+    </div>
+    <small>"{pace_name(@streak)} · best {session.best_streak}"</small>
+  </div>
+}
+
+view Situation() {
+  live walker = session.game.world.walker
+  live companion = session.game.world.companion
+
+  <div class="situation label" class.blocked={session.obstacle is not none}>
+    <strong>
+      if session.obstacle is some(word) {
+        "Wait for a rope to change the {word.name}."
+      } else {
+        {talent(@companion)}
+      }
+    </strong>
+    <small>{@walker.whereabouts()}</small>
+  </div>
+}
+
+table talent(companion: Word) -> Str {
+  :boat => "Your boat can cross water."
+  :goat => "Your goat can climb anything."
+  else  => "Your coat makes hops longer."
 }

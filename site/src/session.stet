@@ -3,12 +3,17 @@ import ./rules/country { Country }
 import ./rules/game { Event, Game }
 import ./rules/spot { Way, home }
 import ./rules/steering { Steering }
+import ./rules/words { Word }
 import ./rules/world { World }
 
 pub type Phase = waiting | playing | paused
 
 pub var phase = Phase.waiting
 pub var game = Game(World(Country(), home, :boat), [])
+pub var best_streak = 0
+
+// What the walker is pushing against, if anything.
+pub var obstacle: Word? = none
 var steering = Steering()
 
 pub fn play() { @phase = :playing }
@@ -44,6 +49,29 @@ pub fn hop() {
 pub fn advance(ms: Int) -> List<Event> {
   if @phase != :playing { return [] }
   events = @game.advance(ms, @steering.ways_from(@game.world.walker))
-  if events.any(event => event is :stepped | :blocked(_)) { @steering.forget_tap() }
+  for event in events { respond_to(event) }
   events
+}
+
+fn respond_to(event: Event) {
+  match event {
+    :stepped => {
+      @steering.forget_tap()
+      @obstacle = none
+    }
+    :blocked(word) => {
+      @steering.forget_tap()
+      point_out(word)
+    }
+    :cleared => @best_streak = max(@best_streak, @game.streak)
+    else => return
+  }
+}
+
+action point_out(word: Word) {
+  restart if running
+
+  @obstacle = word
+  await sleep(1s)
+  @obstacle = none
 }

@@ -51,10 +51,10 @@ fn animate(canvas: HTMLCanvasElement) {
     ms = (now - last_frame).clamp(0.0, longest_frame_ms)
     last_frame = now
 
-    _ = session.advance(ms.to_int_clamped())
+    events = session.advance(ms.to_int_clamped())
     if measure(canvas) != scene.screen { scene = fit_scene(canvas) }
     is_calm = Window.matches_media("(prefers-reduced-motion: reduce)")
-    scene.advance(ms / 1000.0, session.game, is_calm)
+    scene.advance(ms / 1000.0, session.game, events, is_calm)
   }
 }
 

@@ -1,7 +1,17 @@
 // The small pictures that aren't words. Like a motif, each stands on y = 92 in a square of 100.
 import ./marks { Mark, disc, oval }
+import ./motifs { motif }
 
-pub type Piece = child | child_reaching | child_in_coat | hull | sail | calabash | crag | cloud
+pub type Piece =
+  | child
+  | child_reaching
+  | child_in_coat
+  | steed
+  | hull
+  | sail
+  | calabash
+  | crag
+  | cloud
 
 const legs: List<Mark> = [:band(:bark, 5, "M44 74V89H40M57 74V89H62")]
 
@@ -31,6 +41,7 @@ pub fn Piece.marks(self) -> List<Mark> {
     :child_reaching =>
       legs + [:band(:bark, 4, "M40 50Q20 42 22 16M60 50Q80 42 78 16")] + tunic + head
     :child_in_coat => legs + coat + head
+    :steed => motif(:goat)
     :hull => [
       :shape(:madder, "M2 58Q50 76 98 54Q90 92 68 92H32Q10 92 2 58Z"),
       :line(:gold, "M20 76L30 84L40 77L50 85L60 77L70 84L81 74"),

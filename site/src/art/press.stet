@@ -42,6 +42,20 @@ pub fn print_off_register(pen: Pen, marks: [Mark]) {
   print(pen, marks)
 }
 
+// A rim of bare cloth and a line of ink, to set a picture apart from a busy ground.
+pub fn print_rim(pen: Pen, marks: [Mark]) {
+  pen.line_cap = :round
+  pen.line_join = :round
+  for (dye, rim) in [(Dye.ink, 12.0), (Dye.cream, 9.0)] {
+    for mark in marks {
+      if mark is :shape(_, path) { stroke(pen, Path2D(path), dye, rim) }
+      if mark is :band(_, width, path) {
+        stroke(pen, Path2D(path), dye, rim + width + outline_width)
+      }
+    }
+  }
+}
+
 pub fn fill(pen: Pen, path: Path2D, dye: Dye) {
   pen.fill_style = dye.color
   pen.fill(path)

@@ -5,7 +5,7 @@ import ./looks { filler_marks, ground }
 import ./marks { Dye, Mark }
 import ./pieces { Piece }
 import ./motifs { motif }
-import ./press { Pen, crackle, offcut, print, print_off_register }
+import ./press { Pen, crackle, offcut, print, print_off_register, print_rim }
 
 // There are a few fillers for each word, so that the crackle doesn't plainly repeat.
 pub const filler_variants = 3
@@ -19,8 +19,8 @@ pub type Stamps {
 // `pixels` is the most that a pace will measure on the screen.
 pub fn Stamps.new(pixels: F64) -> Stamps {
   Stamps {
-    motifs: Word.all.map(word => cut_stamp(motif(word), pixels * 1.2)),
-    pieces: Piece.all.map(piece => cut_stamp(piece.marks(), pixels * 1.6)),
+    motifs: Word.all.map(word => cut_motif(word, pixels * 1.2)),
+    pieces: Piece.all.map(piece => cut_piece(piece, pixels * 1.6)),
     fillers: List.filled_by(
       Word.all.size * filler_variants,
       i => cut_filler(Word.all[i / filler_variants], i, pixels),
@@ -36,18 +36,30 @@ pub fn Stamps.filler(self, word: Word, variant: Int) -> HTMLCanvasElement {
   @fillers[Int(word) * filler_variants + variant]
 }
 
-fn cut_stamp(marks: [Mark], side: F64) -> HTMLCanvasElement {
+fn cut_piece(piece: Piece, side: F64) -> HTMLCanvasElement {
   pen = offcut(side, side)
-  print_square(pen, marks, 0, 0, side)
+  fit_square(pen, side)
+  if piece is not :cloud | :crag { print_rim(pen, piece.marks()) }
+  print(pen, piece.marks())
+  pen.canvas
+}
+
+fn cut_motif(word: Word, side: F64) -> HTMLCanvasElement {
+  pen = offcut(side, side)
+  print_square(pen, motif(word), 0, 0, side)
   pen.canvas
 }
 
 // Fits a picture into a square, with a margin for its outline.
+fn fit_square(pen: Pen, side: F64) {
+  pen.scale(side / 112.0, side / 112.0)
+  pen.translate(6, 6)
+}
+
 pub fn print_square(pen: Pen, marks: [Mark], left: F64, top: F64, side: F64) {
   pen.save()
   pen.translate(left, top)
-  pen.scale(side / 112.0, side / 112.0)
-  pen.translate(6, 6)
+  fit_square(pen, side)
   print_off_register(pen, marks)
   pen.restore()
 }

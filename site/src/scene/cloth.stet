@@ -92,7 +92,13 @@ fn round_off(frame: Frame, from: Point, tip: Point, to: Point, surrounding: Word
   frame.pen.move_to(from.x, from.y)
   frame.pen.quadratic_curve_to(tip.x, tip.y, to.x, to.y)
   frame.pen.line_to(tip.x, tip.y)
+  frame.pen.close_path()
   frame.pen.fill()
+
+  // This covers the hairline that's left where the corner used to be.
+  frame.pen.stroke_style = ground(surrounding).0.color
+  frame.pen.line_width = 1.5
+  frame.pen.stroke()
 }
 
 fn trace_horizon(lens: Lens, seams: Path2D) {

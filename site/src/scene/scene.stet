@@ -3,8 +3,9 @@ import browser
 import ../art/portraits { Girl }
 import ../art/press { Pen }
 import ../art/stamps { Stamps }
-import ../rules/game { Game }
+import ../rules/game { Event, Game }
 import ./cloth
+import ./flourishes { Bursts }
 import ./frame { Frame }
 import ./girls { Portrait }
 import ./lens { Lens, Point, middle_of }
@@ -23,6 +24,7 @@ pub type Scene {
   portraits: List<Portrait>,
   focus: Point,
   aims: Aims,
+  bursts: Bursts = Map(),
   poise: Poise = Poise {},
   seconds: F64 = 0.0,
 }
@@ -40,8 +42,9 @@ pub fn Scene.new(screen: Screen, game: Game) -> Scene {
 }
 
 // With `is_calm`, nothing moves that doesn't have to.
-pub fn Scene.advance(edit self, seconds: F64, game: Game, is_calm: Bool) {
+pub fn Scene.advance(edit self, seconds: F64, game: Game, events: [Event], is_calm: Bool) {
   if not is_calm { @seconds += seconds }
+  flourishes.advance_bursts(edit @bursts, seconds, if is_calm { [] } else { events })
   @aims.advance(seconds, game)
   @poise.advance(seconds, game)
   @focus = @focus.mix(walker.place(game), 1.0 - (-6.0 * seconds).exp())
@@ -61,8 +64,12 @@ pub fn Scene.draw(self, pen: Pen, game: Game) {
   words = cloth.in_sight(lens, game.world.country)
   cloth.draw(frame, words)
   @aims.draw_chalk(frame, game)
-  things.draw(frame, words)
+  things.draw(frame, words, @bursts)
+  flourishes.draw_bursts(frame, @bursts)
+
+  flourishes.draw_cue(frame, game)
   @aims.draw_rope(frame, game, :back)
   @aims.draw_rope(frame, game, :onward)
   walker.draw(frame, game, @poise)
+  flourishes.draw_shouts(frame, game)
 }

@@ -16,8 +16,8 @@ pub fn print_sky(lens: Lens, density: F64) -> HTMLCanvasElement {
 
   pen.save()
   pen.translate(lens.width / 2.0, lens.horizon_at(0.0))
-  pen.scale(lens.height / 700.0, lens.height / 700.0)
-  for ring in reverse 0..14 {
+  pen.scale(stature(lens), stature(lens))
+  for ring in reverse 0..18 {
     radius = 190.0 + 72.0 * F64(ring)
     print(pen, [
       :patch(

@@ -3,14 +3,35 @@ import vectors { vec2 }
 import ../art/looks
 import ../rules/spot { Spot }
 import ../rules/words { Word }
+import ./flourishes { Bursts }
 import ./frame { Frame }
 import ./lens { Point, middle_of }
 
-pub fn draw(frame: Frame, words: Map<Spot, Word>) {
-  for spot, word in words { draw_thing(frame, spot, word, 1.0) }
+pub fn draw(frame: Frame, words: Map<Spot, Word>, bursts: Bursts) {
+  for spot, word in words {
+    if bursts.get(spot) is some(burst) {
+      // The old thing is tossed up and dwindles, while its rhyme springs out from under it.
+      draw_thing(frame, spot, word, growth: spring(burst.progress))
+      draw_thing(
+        frame,
+        spot,
+        burst.was,
+        growth: 1.0 - 2.0 * burst.progress,
+        lift: 2.2 * burst.progress,
+      )
+    } else {
+      draw_thing(frame, spot, word)
+    }
+  }
 }
 
-fn draw_thing(frame: Frame, spot: Spot, word: Word, growth: F64) {
+// Goes from 0 to 1, and overshoots on the way.
+fn spring(progress: F64) -> F64 {
+  left = 1.0 - progress
+  1.0 + left * left * (3.0 - 4.0 * left)
+}
+
+fn draw_thing(frame: Frame, spot: Spot, word: Word, growth: F64 = 1.0, lift: F64 = 0.0) {
   place = middle_of(spot) + vec2(0.0, 0.32)
   pace = frame.lens.pace_at(place.y)
 
@@ -19,7 +40,7 @@ fn draw_thing(frame: Frame, spot: Spot, word: Word, growth: F64) {
   if risen * growth <= 0.0 { return }
 
   (shift, lean) = fidget(frame, word, F64((spot.x + 2 * spot.y).floor_mod(8)) / 8.0)
-  foot = frame.lens.project(place) + shift * pace
+  foot = frame.lens.project(place) + (shift - vec2(0.0, lift)) * pace
   frame.stand(frame.stamps.motif(word), foot, pace * looks.size(word) * risen * growth, lean: lean)
 }
 

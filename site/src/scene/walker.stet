@@ -85,8 +85,8 @@ fn draw_party(frame: Frame, game: Game) {
       put(frame, :child_reaching, 0.0, 0.0, 1.3)
     }
     :goat => {
-      frame.stand(frame.stamps.motif(:goat), vec2(0.08, 0.0), 1.35)
-      put(frame, child, -0.12, -0.4, 1.2)
+      put(frame, child, -0.2, -0.58, 1.25)
+      put(frame, :steed, 0.08, 0.0, 1.5)
     }
     else => {
       put(frame, :child_in_coat, 0.0, 0.0, 1.4)

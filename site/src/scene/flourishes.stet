@@ -1,0 +1,105 @@
+// What flies about for a moment: bursts of dye, giggles, and the cue to hop.
+import browser
+import math { tau }
+import vectors { vec2 }
+import ../art/looks { ground }
+import ../art/marks { Dye }
+import ../art/portraits { Girl }
+import ../art/press { fill, stroke }
+import ../rules/game { Event, Game }
+import ../rules/spot { Spot }
+import ../rules/words { Word }
+import ./frame { Frame }
+import ./girls { on_screen, stature }
+import ./lens { Point, middle_of }
+import ./ropes { dyes }
+import ./walker
+
+const burst_seconds = 0.55
+
+// The ring starts to close this long before the rope comes.
+const cue_ms = 1000
+
+// "Hop!" shows early enough that a hop is clean whether it's made at once or after a slow reaction.
+const shout_ms = 420
+
+// A thing that's turning into its rhyme. `progress` goes from 0 to 1.
+pub data Burst { was: Word, progress: F64 = 0.0 }
+
+pub type Bursts = Map<Spot, Burst>
+
+pub fn advance_bursts(edit bursts: Bursts, seconds: F64, events: [Event]) {
+  for _, edit burst in bursts { burst.progress += seconds / burst_seconds }
+  bursts.retain((_, burst) => burst.progress < 1.0)
+  for event in events {
+    if event is :brushed(spot, was) { bursts[spot] = Burst { was } }
+  }
+}
+
+// The old dye is flung off in drops.
+pub fn draw_bursts(frame: Frame, bursts: Bursts) {
+  for spot, burst in bursts {
+    if F64(spot.y) < frame.lens.horizon_row() { continue }
+    pace = frame.lens.pace_at(F64(spot.y))
+    middle = frame.lens.project(middle_of(spot)) - vec2(0.0, 0.5 * pace * burst.progress)
+    frame.pen.fill_style = ground(burst.was).0.color
+    for i in 0..5 {
+      angle = F64(i) * tau / 5.0 + F64(spot.roll(6, 7))
+      at = middle + vec2(angle.cos(), angle.sin()) * (0.75 * pace * burst.progress.sqrt())
+      frame.pen.begin_path()
+      frame.pen.arc(at.x, at.y, 0.14 * pace * (1.0 - burst.progress), 0, tau)
+      frame.pen.fill()
+    }
+  }
+}
+
+pub fn draw_cue(frame: Frame, game: Game) {
+  ms = game.ms_to_rope() else return
+  if ms > cue_ms { return }
+
+  middle = frame.lens.project(walker.place(game))
+  radius = frame.lens.pace * (0.6 + 1.6 * F64(max(ms - shout_ms / 2, 0)) / F64(cue_ms))
+  ring = Path2D()
+  ring.ellipse(middle.x, middle.y, radius, 0.77 * radius, 0, 0, tau)
+  stroke(frame.pen, ring, :ink, 9)
+  stroke(frame.pen, ring, dyes(game.world.swath.rope).0, 5)
+}
+
+pub fn draw_shouts(frame: Frame, game: Game) {
+  pace = frame.lens.pace
+  if game.ms_to_rope() is some(ms) and ms <= shout_ms and not game.flight.is_running() {
+    shout(
+      frame,
+      "Hop!",
+      frame.lens.project(walker.place(game)) + vec2(0.0, pace),
+      0.6 * pace,
+      :gold,
+    )
+  }
+
+  if not game.giggle.is_running() { return }
+  for girl in Girl.all {
+    for i in 0..=(game.giggle.progress() * 7.0).to_int_clamped(high: 2) {
+      on_sheet =
+        vec2(235.0 + 22.0 * F64(i), 125.0 - 38.0 * F64(i) + 4.0 * frame.wave(4.0, F64(i) / 3.0))
+      shout(
+        frame,
+        "hee",
+        on_screen(frame.lens, girl, on_sheet),
+        (26.0 + 5.0 * F64(i)) * stature(frame.lens),
+        :rose,
+      )
+    }
+  }
+}
+
+fn shout(frame: Frame, words: Str, at: Point, size: F64, dye: Dye) {
+  pen = frame.pen
+  pen.font = "800 {size.round()}px Rockwell, 'Roboto Slab', Georgia, 'DejaVu Serif', serif"
+  pen.text_align = :center
+  pen.line_width = size * 0.26
+  pen.stroke_style = Dye.ink.color
+  pen.stroke_text(words, at.x, at.y)
+  pen.fill_style = dye.color
+  pen.fill_text(words, at.x, at.y)
+}
