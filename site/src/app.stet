@@ -9,8 +9,9 @@ view Page() {
   <main class="cloth light" on.keydown={key_down(event)} on.keyup={key_up(event)}>
     <Border/>
     <div class="field">
-      <Stage/>
-      if session.phase == :playing { <Dashboard/> } else { <Welcome/> }
+      if session.phase != :loading { <Stage/> }
+      if session.phase == :playing { <Dashboard/> }
+      if session.phase is :waiting | :paused { <Welcome/> }
     </div>
   </main>
 }

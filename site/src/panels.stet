@@ -1,5 +1,6 @@
 // The words and buttons that lie over the picture.
 import icons { Icon }
+import ./album
 import ./rules/tempo { full_speed_streak, pace_name }
 import ./rules/words { Word }
 import ./session
@@ -45,7 +46,7 @@ view Tally() {
     <div class="beads" aria-hidden="true">
       for bead in 0..full_speed_streak { <i class.lit={bead < @streak}></i> }
     </div>
-    <small>"{pace_name(@streak)} · best {session.best_streak}"</small>
+    <small>"{pace_name(@streak)} · best {album.best_streak}"</small>
   </div>
 }
 

@@ -1,4 +1,5 @@
 // The game that's being played on this page, and the player's hold on it.
+import ./album
 import ./rules/country { Country }
 import ./rules/game { Event, Game }
 import ./rules/spot { Way, home }
@@ -6,17 +7,31 @@ import ./rules/steering { Steering }
 import ./rules/words { Word }
 import ./rules/world { World }
 
-pub type Phase = waiting | playing | paused
+pub type Phase = loading | waiting | playing | paused
 
-pub var phase = Phase.waiting
+pub var phase = Phase.loading
 pub var game = Game(World(Country(), home, :boat), [])
-pub var best_streak = 0
 
 // What the walker is pushing against, if anything.
 pub var obstacle: Word? = none
 var steering = Steering()
 
-pub fn play() { @phase = :playing }
+task open_album {
+  await until album.is_ready
+  @game = album.load()
+  @phase = :waiting
+}
+
+task give_way_to_another_tab {
+  run while album.is_stale
+
+  pause()
+}
+
+pub fn play() {
+  if album.is_stale { @game = album.load() }
+  @phase = :playing
+}
 
 // A key that's let go while the page isn't listening is never reported, so this lets go of them
 // all.
@@ -50,6 +65,7 @@ pub fn advance(ms: Int) -> List<Event> {
   if @phase != :playing { return [] }
   events = @game.advance(ms, @steering.ways_from(@game.world.walker))
   for event in events { respond_to(event) }
+  album.keep(@game, events)
   events
 }
 
@@ -63,7 +79,6 @@ fn respond_to(event: Event) {
       @steering.forget_tap()
       point_out(word)
     }
-    :cleared => @best_streak = max(@best_streak, @game.streak)
     else => return
   }
 }

@@ -1,0 +1,35 @@
+// What this browser keeps between visits.
+import storage
+import ./rules/game { Event, Game }
+import ./rules/keepsake { Journey, journey_of, restore, square_digits, square_key, square_of }
+import ./rules/spot { Spot }
+
+// Whether another tab has saved since this one last loaded.
+pub var is_stale = false
+
+live journey = storage.slot("journey", Journey {}, on.outside_change: @is_stale = true)
+live squares = storage.records<Text>("country", on.outside_change: @is_stale = true)
+
+pub live is_ready = not @squares.is_loading
+pub live best_streak = @journey.value.best_streak
+
+pub fn load() -> Game {
+  @is_stale = false
+  restore(@journey.value, @squares.all)
+}
+
+// Saves whatever these events have changed.
+pub fn keep(game: Game, events: [Event]) {
+  if events.all(event => event is :ticked(_) | :blocked(_)) { return }
+
+  var touched = Set<Spot>()
+  for event in events {
+    if event is :brushed(spot, _) { touched.add(square_of(spot)) }
+  }
+
+  for corner in touched {
+    @squares.set(square_key(corner), square_digits(game.world.country, corner))
+  }
+
+  @journey.set(journey_of(game, max(@best_streak, game.streak)))
+}

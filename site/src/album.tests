@@ -1,0 +1,42 @@
+import test_tabs { css, wait }
+import ./helpers { open_game, start_game, text_of }
+
+with test_tabs
+
+test "a reload finds the walker, the goat and the changed land as they were left" {
+  tab = start_game()
+  tab.press("left")
+  wait(2500ms)
+  tab.press("space")
+  wait(800ms)
+  tab.reload()
+  tab.click("Jump in")
+  expect text_of(tab, ".situation") == "Your goat can climb anything. 1 west of home"
+  expect text_of(tab, ".tally") == "0 clean jumps slowly · best 1"
+  lines = tab.texts(css(".hem li"))
+  expect lines.has("bees to seas") and lines.has("snake to cake") and not lines.has("trees to bees")
+}
+
+test "two tabs take turns at one journey, and neither undoes the other" {
+  first = start_game()
+  second = open_game()
+  first.press("left")
+  wait(300ms)
+  second.click("Jump in")
+  second.press("down")
+  wait(300ms)
+  expect second.is_visible("1 south, 1 west of home")
+  first.click("Carry on")
+  expect first.is_visible("1 south, 1 west of home")
+}
+
+test "the game goes on when nothing can be saved" {
+  tab = start_game()
+  tab.set_storage_full(true)
+  tab.press("left")
+  wait(2500ms)
+  tab.press("space")
+  wait(400ms)
+  expect text_of(tab, ".situation") == "Your goat can climb anything. 1 west of home"
+  expect text_of(tab, ".tally") == "1 clean jump strolling · best 1"
+}

@@ -1,0 +1,86 @@
+// The forms in which a journey is saved. The country is saved in squares, so that a rope only has
+// to rewrite the few that it touches, however far the walker has been.
+import json { Json }
+import ./atlas { first_word }
+import ./country { Country }
+import ./game { Game }
+import ./spot { Spot, home }
+import ./words { Word }
+import ./world { World }
+
+const square_paces = 8
+
+pub data Journey {
+  x: Int = 0,
+  y: Int = 0,
+  companion: Text = "boat",
+  found: List<Text> = [],
+  best_streak: Int = 0,
+}
+
+pub Journey is Json
+
+pub fn journey_of(game: Game, best_streak: Int) -> Journey {
+  Journey {
+    x: game.world.walker.x,
+    y: game.world.walker.y,
+    companion: game.world.companion.name,
+    found: Word.all.filter(word => game.found.has(word)).map(word => "{word.name}"),
+    best_streak,
+  }
+}
+
+// A square is known by its northwest corner.
+pub fn square_of(spot: Spot) -> Spot {
+  Spot { x: spot.x - spot.x.floor_mod(square_paces), y: spot.y - spot.y.floor_mod(square_paces) }
+}
+
+pub fn square_key(corner: Spot) -> Text { "{corner.x},{corner.y}" }
+
+// One digit for each spot, which says how many rhymes on it is from how it was first printed. So
+// whatever is read back, no place can leave its family.
+pub fn square_digits(country: Country, corner: Spot) -> Text {
+  var digits = ""
+  for spot in spots_in(corner) {
+    var word = first_word(spot), turns = 0
+    while word != country.word_at(spot) {
+      word = word.rhyme(:onward)
+      turns += 1
+    }
+
+    digits.add("{turns}")
+  }
+
+  digits
+}
+
+// Whatever makes no sense is left as it would be in a new game.
+pub fn restore(journey: Journey, squares: Map<Text, Text>) -> Game {
+  var country = Country()
+  for key, digits in squares {
+    corner = parse_key(key) else continue
+    for i, spot in spots_in(corner) {
+      for _ in 0..(digits.bytes.get(i)?.to_digit(10) else 0) { country.brush(spot, :onward) }
+    }
+  }
+
+  named = Word.from_name(journey.companion) else :boat
+  companion = if named.rime == Word.boat.rime { named } else { Word.boat }
+  world = World(country, plausible_spot(journey.x, journey.y) else home, companion)
+  Game(world, journey.found.filter_map(name => Word.from_name(name)))
+}
+
+fn spots_in(corner: Spot) -> List<Spot> {
+  List.filled_by(square_paces * square_paces, i => Spot {
+    x: corner.x + i % square_paces,
+    y: corner.y + i / square_paces,
+  })
+}
+
+fn parse_key(key: Str) -> Spot? {
+  (x, some(y)) = key.cut(',') else return none
+  plausible_spot(try x.to_int(), try y.to_int())
+}
+
+// Nobody walks two billion paces, and this keeps a forged place well inside a Coordinate's limits.
+fn plausible_spot(x: Int, y: Int) -> Spot? { Spot { x: try i32.of(x), y: try i32.of(y) } }

@@ -1,0 +1,28 @@
+import ./words { Rope }
+
+test "every place is read back as it was saved" (brushes: List<(i8, i8, Rope)>) {
+  var country = Country(), squares = Map<Text, Text>()
+  for (x, y, rope) in brushes {
+    spot = Spot { x: x % 10, y: y % 3 }
+    country.brush(spot, rope)
+    squares[square_key(square_of(spot))] = square_digits(country, square_of(spot))
+  }
+
+  restored = restore(Journey {}, squares).world.country
+  for y in -4..=4 {
+    for x in -11..=11 {
+      expect restored.word_at(Spot { x, y }) == country.word_at(Spot { x, y })
+    }
+  }
+}
+
+test "a journey is read back as it was saved" {
+  journey = Journey { x: -40, y: 7, companion: "coat", found: ["coat", "bees"], best_streak: 3 }
+  expect journey_of(restore(journey, Map()), 3) == journey
+}
+
+test "any save at all gives a game that can be played" (journey: Journey, key: Text, digits: Text) {
+  var game = restore(journey, Map.of([key, "0,0"], name => (name, digits)))
+  expect game.world.companion is :boat | :goat | :coat
+  expect game.advance(100, [:east]).has(:ticked(1))
+}
