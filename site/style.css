@@ -9,7 +9,6 @@
   --cream: #f8ecd0;
   --sand: #efcf8a;
   --gold: #f9c834;
-  --ochre: #e09a1a;
   --madder: #b62b27;
   --cobalt: #1f62b4;
   --font-sans: Rockwell, "Roboto Slab", Georgia, "DejaVu Serif", serif;
@@ -48,7 +47,7 @@
 
 /* What lies over the picture looks like the maker's labels on a bolt of cloth. */
 .label,
-.field button {
+.cloth button {
   border: 2px solid var(--ink);
   border-radius: 12px;
   background: var(--cream);
@@ -56,11 +55,11 @@
   box-shadow: 3px 3px 0 var(--ink);
 }
 
-.field button {
+.cloth button {
   font-weight: 700;
 }
 
-.field button:hover {
+.cloth button:hover {
   background: var(--gold);
   color: var(--ink);
 }
@@ -99,7 +98,7 @@
   text-shadow: 2px 2px 0 var(--gold);
 }
 
-.field .go {
+.cloth .go {
   padding: 0.45em 1.5em;
   background: var(--madder);
   color: var(--cream);
@@ -263,4 +262,96 @@
 
 @media (min-aspect-ratio: 3 / 2) and (min-width: 760px) {
   .hem:is(.top, .bottom) canvas { display: block; }
+}
+
+.toasts {
+  --toasts-inset: auto auto calc(var(--hem) + 4.2rem) calc(var(--selvedge) + 12px);
+  width: max-content;
+}
+
+/* A toast mustn't catch the finger that's leading the walker. */
+.toasts,
+.toast {
+  pointer-events: none;
+}
+
+.toast {
+  width: max-content;
+  min-height: 0;
+  padding: 0.25em 0.8em;
+  border: 2px solid var(--cream);
+  background: var(--night);
+  color: var(--cream);
+  font-weight: 700;
+}
+
+.toast :is(button, svg) {
+  display: none;
+}
+
+.book {
+  width: min(72rem, 96vw);
+  max-width: none;
+  border: 3px solid var(--ink);
+  background: var(--cream);
+  color: var(--ink);
+}
+
+.book :is(header, footer) {
+  display: flex;
+  align-items: center;
+  justify-content: space-between;
+  gap: 1rem;
+}
+
+.book h2 {
+  font-size: 1.6rem;
+  text-shadow: 2px 2px 0 var(--gold);
+}
+
+.book p {
+  margin: 0;
+}
+
+.book button {
+  flex: none;
+}
+
+.families {
+  display: grid;
+  grid-template-columns: repeat(auto-fill, minmax(min(19rem, 100%), 1fr));
+  gap: 0.8rem;
+}
+
+.families ol {
+  display: grid;
+  grid-template-columns: repeat(4, minmax(0, 1fr));
+  gap: 6px;
+  margin: 0;
+  padding: 8px 8px 4px;
+  border-radius: 10px;
+  background: var(--sand);
+  list-style: none;
+  text-align: center;
+  font-size: 0.8rem;
+  font-weight: 700;
+}
+
+.families li {
+  margin: 0;
+}
+
+.families :is(canvas, .blank) {
+  display: grid;
+  place-items: center;
+  width: 100%;
+  aspect-ratio: 3 / 2;
+  border: 2px solid var(--ink);
+  border-radius: 6px;
+}
+
+.families .blank {
+  margin-bottom: 1lh;
+  border-style: dashed;
+  opacity: 0.5;
 }

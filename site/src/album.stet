@@ -33,3 +33,8 @@ pub fn keep(game: Game, events: [Event]) {
 
   @journey.set(journey_of(game, max(@best_streak, game.streak)))
 }
+
+pub fn forget() {
+  for key in @squares.all.keys() { @squares.remove(key) }
+  @journey.set(Journey {})
+}

@@ -1,4 +1,7 @@
 // Boat, Goat, Coat: a wax-print country, swept by two skipping ropes that make things rhyme.
+import widgets/dialog
+import widgets/toasts
+import ./book { SampleBook }
 import ./border { Border }
 import ./panels { Dashboard, Welcome }
 import ./rules/steering { way_for_key }
@@ -13,6 +16,9 @@ view Page() {
       if session.phase == :playing { <Dashboard/> }
       if session.phase is :waiting | :paused { <Welcome/> }
     </div>
+    if session.phase == :reading { <SampleBook/> }
+    <dialog.ConfirmDialog/>
+    <toasts.ToastList/>
   </main>
 }
 

@@ -1,6 +1,7 @@
 // The words and buttons that lie over the picture.
 import icons { Icon }
 import ./album
+import ./book
 import ./rules/tempo { full_speed_streak, pace_name }
 import ./rules/words { Word }
 import ./session
@@ -25,6 +26,10 @@ pub view Dashboard() {
   <Tally/>
   <Situation/>
   <div class="tools">
+    <button aria-label="Sample book, {book.progress}" on.click={session.open_book()}>
+      <Icon name={icons.swatch_book}/>
+      <span class="wide-only">{book.progress}</span>
+    </button>
     <button aria-label="Pause" on.click={session.pause()}><Icon name={icons.pause}/></button>
   </div>
 

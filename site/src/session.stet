@@ -1,4 +1,5 @@
 // The game that's being played on this page, and the player's hold on it.
+import widgets/toasts
 import ./album
 import ./rules/country { Country }
 import ./rules/game { Event, Game }
@@ -7,7 +8,7 @@ import ./rules/steering { Steering }
 import ./rules/words { Word }
 import ./rules/world { World }
 
-pub type Phase = loading | waiting | playing | paused
+pub type Phase = loading | waiting | playing | paused | reading
 
 pub var phase = Phase.loading
 pub var game = Game(World(Country(), home, :boat), [])
@@ -38,6 +39,17 @@ pub fn play() {
 pub fn pause() {
   if @phase == :playing { @phase = :paused }
   @steering = Steering()
+}
+
+pub fn open_book() {
+  pause()
+  @phase = :reading
+}
+
+pub fn start_afresh() {
+  album.forget()
+  @game = album.load()
+  @phase = :waiting
 }
 
 task pause_when_left {
@@ -79,6 +91,7 @@ fn respond_to(event: Event) {
       @steering.forget_tap()
       point_out(word)
     }
+    :found(word) => toasts.show("New swatch: {word.name}", duration: 2s)
     else => return
   }
 }

@@ -1,0 +1,63 @@
+// The sample book, which has a swatch of everything that the walker has stood on.
+import browser
+import widgets/dialog
+import ./art/stamps { print_swatch }
+import ./rules/words { Word, families }
+import ./session
+
+pub live progress = "{session.game.found.size} of {Word.all.size}"
+
+pub view SampleBook() {
+  <dialog.Dialog class="book" aria-label="Sample book" on.close={session.play()}>
+    <header>
+      <div>
+        <h2>"Sample book"</h2>
+        <p>
+          if session.game.found.size == Word.all.size {
+            "You've found every rhyme in the country!"
+          } else {
+            "{@progress} found. Stand on a thing to keep a swatch of it."
+          }
+        </p>
+      </div>
+      <button class="go" autofocus on.click={session.play()}>"Close"</button>
+    </header>
+    <div class="families">
+      for i, family in families key i {
+        <ol>
+          for word in family { <Swatch word={word}/> }
+        </ol>
+      }
+    </div>
+    <footer>
+      <p>"The gold rope moves along each row and round again. The white rope goes back."</p>
+      <button on.click={await offer_fresh_start()}>"Start afresh"</button>
+    </footer>
+  </dialog.Dialog>
+}
+
+view Swatch(word: Word) {
+  if session.game.found.has(word) {
+    <li class="found">
+      <canvas
+        width="240"
+        height="160"
+        aria-hidden="true"
+        on.mount={if element.get_context("2d") is some(pen) { print_swatch(pen, word) }}
+      ></canvas>
+      {word.name}
+    </li>
+  } else {
+    <li aria-label="Not found yet"><span class="blank">"?"</span></li>
+  }
+}
+
+fn offer_fresh_start() {
+  is_sure = await dialog.confirm(
+    "Start on a fresh cloth?",
+    detail: "The country goes back to how it was first printed, and your swatches and best run are forgotten.",
+    accept: "Forget it all",
+    is_destructive: true,
+  )
+  if is_sure { session.start_afresh() }
+}
