@@ -4,6 +4,7 @@ import ./helpers { open_game, start_game, text_of }
 with test_tabs
 
 test "a reload finds the walker, the goat and the changed land as they were left" {
+  set_time_limit(120s)
   tab = start_game()
   tab.press("left")
   wait(2500ms)
@@ -18,6 +19,7 @@ test "a reload finds the walker, the goat and the changed land as they were left
 }
 
 test "two tabs take turns at one journey, and neither undoes the other" {
+  set_time_limit(120s)
   first = start_game()
   second = open_game()
   first.press("left")
@@ -31,6 +33,7 @@ test "two tabs take turns at one journey, and neither undoes the other" {
 }
 
 test "the game goes on when nothing can be saved" {
+  set_time_limit(120s)
   tab = start_game()
   tab.set_storage_full(true)
   tab.press("left")

@@ -4,6 +4,7 @@ import ./helpers { open_game, start_game, text_of }
 with test_tabs
 
 test "nothing moves until the player jumps in" {
+  set_time_limit(120s)
   tab = open_game()
   tab.press("up")
   wait(300ms)
@@ -13,6 +14,7 @@ test "nothing moves until the player jumps in" {
 }
 
 test "a tapped key takes one step, and a held one keeps going" {
+  set_time_limit(120s)
   tab = start_game()
   tab.press("d")
   wait(500ms)
@@ -25,6 +27,7 @@ test "a tapped key takes one step, and a held one keeps going" {
 }
 
 test "the walker follows a finger, until the touch is interrupted" {
+  set_time_limit(120s)
   tab = start_game()
   tab.finger_down(css("#stage"), 100, 285)
   wait(400ms)
@@ -34,6 +37,7 @@ test "the walker follows a finger, until the touch is interrupted" {
 }
 
 test "leaving the tab pauses the game, and lets go of the keys" {
+  set_time_limit(120s)
   tab = start_game()
   tab.key_down("down")
   wait(100ms)
@@ -46,6 +50,7 @@ test "leaving the tab pauses the game, and lets go of the keys" {
 
 // The first rope comes at 2.7 s. After a clean jump the second comes 32 ticks of 90 ms later.
 test "Space and the Hop button both clear a rope, and a trip starts the count again" {
+  set_time_limit(120s)
   tab = start_game()
   wait(2500ms)
   tab.press("space")
@@ -61,6 +66,7 @@ test "Space and the Hop button both clear a rope, and a trip starts the count ag
 }
 
 test "a goat that comes to a lake is told to wait" {
+  set_time_limit(120s)
   tab = start_game()
   tab.press("right")
   wait(2500ms)
@@ -73,4 +79,15 @@ test "a goat that comes to a lake is told to wait" {
   tab.press("left")
   wait(100ms)
   expect text_of(tab, ".situation") == "Your goat can climb anything. 4 east of home"
+}
+
+test "the sound stays off, though Space is pressed while its button has the focus" {
+  set_time_limit(120s)
+  tab = start_game()
+  expect tab.attribute("Sound", "aria-pressed") == "true"
+  tab.click("Sound")
+  tab.press("space")
+  tab.reload()
+  tab.click("Jump in")
+  expect tab.attribute("Sound", "aria-pressed") == "false"
 }

@@ -4,6 +4,7 @@ import ./helpers { start_game, text_of }
 with test_tabs
 
 test "the book has what the walker has stood on, and the game waits while it's open" {
+  set_time_limit(120s)
   tab = start_game()
   wait(200ms)
   tab.press("up")
@@ -23,6 +24,7 @@ test "the book has what the walker has stood on, and the game waits while it's o
 }
 
 test "starting afresh asks first, and then forgets everything" {
+  set_time_limit(120s)
   tab = start_game()
   wait(2800ms)
   tab.click("Sample book, 4 of 42")

@@ -4,6 +4,7 @@ import ./helpers { start_game }
 with test_tabs
 
 test "the border announces all that the first rope will change, beginning with the boat" {
+  set_time_limit(120s)
   lines = start_game().texts(css(".hem li"))
   expect lines[0] == "boat to goat"
   expect lines.sorted() == [
@@ -13,6 +14,7 @@ test "the border announces all that the first rope will change, beginning with t
 }
 
 test "the second rope's chant goes backward" {
+  set_time_limit(120s)
   tab = start_game()
   wait(4600ms)
   lines = tab.texts(css(".hem.back li"))

@@ -5,6 +5,7 @@ import ./book
 import ./rules/tempo { full_speed_streak, pace_name }
 import ./rules/words { Word }
 import ./session
+import ./sound
 
 pub view Welcome() {
   <section class="welcome label">
@@ -29,6 +30,9 @@ pub view Dashboard() {
     <button aria-label="Sample book, {book.progress}" on.click={session.open_book()}>
       <Icon name={icons.swatch_book}/>
       <span class="wide-only">{book.progress}</span>
+    </button>
+    <button aria-label="Sound" aria-pressed={sound.is_on} on.click={sound.toggle()}>
+      <Icon name={if sound.is_on { icons.volume_2 } else { icons.volume_x }}/>
     </button>
     <button aria-label="Pause" on.click={session.pause()}><Icon name={icons.pause}/></button>
   </div>

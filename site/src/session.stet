@@ -5,8 +5,10 @@ import ./rules/country { Country }
 import ./rules/game { Event, Game }
 import ./rules/spot { Way, home }
 import ./rules/steering { Steering }
+import ./rules/tune { notes_for }
 import ./rules/words { Word }
 import ./rules/world { World }
+import ./sound
 
 pub type Phase = loading | waiting | playing | paused | reading
 
@@ -32,6 +34,7 @@ task give_way_to_another_tab {
 pub fn play() {
   if album.is_stale { @game = album.load() }
   @phase = :playing
+  sound.wake()
 }
 
 // A key that's let go while the page isn't listening is never reported, so this lets go of them
@@ -82,6 +85,8 @@ pub fn advance(ms: Int) -> List<Event> {
 }
 
 fn respond_to(event: Event) {
+  for note in notes_for(event, @game.world.swath.rope, @game.streak) { sound.play(note) }
+
   match event {
     :stepped => {
       @steering.forget_tap()
