@@ -10,6 +10,12 @@ const longest_frame_ms = 100.0
 // On a very large or dense screen, the canvas has fewer pixels than the glass.
 const most_pixels = 5_000_000.0
 
+// After this many slow frames in a row, a dense screen trades its sharpness for speed.
+const most_slow_frames = 45
+const slow_frame_ms = 36.0
+
+var densest = 2.0
+
 pub view Stage() {
   // The finger or mouse that's leading the walker.
   var leader: Int? = none
@@ -43,13 +49,15 @@ pub view Stage() {
 
 fn animate(canvas: HTMLCanvasElement) {
   pen = canvas.get_context("2d", alpha: false) else return
-  var scene = fit_scene(canvas)
+  var scene = fit_scene(canvas), slow_frames = 0
   var last_frame = (await Window.next_frame()).floor()
   loop {
     scene.draw(pen, session.game)
     now = (await Window.next_frame()).floor()
     ms = (now - last_frame).clamp(0.0, longest_frame_ms)
     last_frame = now
+    slow_frames = if ms > slow_frame_ms { slow_frames + 1 } else { 0 }
+    if slow_frames == most_slow_frames { @densest = 1.0 }
 
     events = session.advance(ms.to_int_clamped())
     if measure(canvas) != scene.screen { scene = fit_scene(canvas) }
@@ -60,8 +68,8 @@ fn animate(canvas: HTMLCanvasElement) {
 
 fn measure(canvas: HTMLCanvasElement) -> Screen {
   (width, height) = (F64(max(canvas.client_width, 100)), F64(max(canvas.client_height, 100)))
-  densest = min((most_pixels / (width * height)).sqrt(), 2.0)
-  Screen { width, height, density: min(window.device_pixel_ratio, densest) }
+  limit = min((most_pixels / (width * height)).sqrt(), @densest)
+  Screen { width, height, density: min(window.device_pixel_ratio, limit) }
 }
 
 fn fit_scene(canvas: HTMLCanvasElement) -> Scene {

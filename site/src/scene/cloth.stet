@@ -48,7 +48,9 @@ fn dye_spot(frame: Frame, middle: Point, word: Word) {
 
 fn fill_spot(frame: Frame, spot: Spot, word: Word) {
   (lens, middle) = (frame.lens, middle_of(spot))
-  if middle.y < lens.horizon_row() + 2.0 { return }
+
+  // Fillers are the costliest thing to paint, so they're left out where motifs would hide them.
+  if middle.y < lens.focus.y - 0.45 * lens.sight or word.footing == :steep { return }
   at = lens.project(middle)
   east = lens.project(middle + vec2(0.5, 0.0)) - lens.project(middle - vec2(0.5, 0.0))
   south = lens.project(middle + vec2(0.0, 0.5)) - lens.project(middle - vec2(0.0, 0.5))
