@@ -190,11 +190,19 @@
   .for-touch { display: block; }
 }
 
+@media (max-width: 700px), (max-height: 520px) {
+  .label { font-size: 0.7rem; }
+  .beads { font-size: 0.85em; }
+  .tools button { padding-inline: 0.55rem; }
+  .welcome { width: min(23rem, 94%); gap: 0.3rem; padding: 0.9rem 1rem 1rem; }
+  .welcome .go { min-height: 0; padding-block: 0.3em; font-size: 1rem; }
+}
+
 @media (max-width: 700px) {
-  .tally { left: 8px; translate: none; font-size: 0.75rem; }
+  .tally { left: 8px; translate: none; }
   .tools { inset: 8px 10px auto auto; }
-  .situation { max-width: calc(100% - 122px); font-size: 0.75rem; }
-  .welcome { font-size: 0.8rem; top: 1.5%; }
+  .situation { max-width: calc(100% - 122px); }
+  .welcome { top: auto; bottom: 8px; }
 }
 
 /* The chant. Its letters shrink as a verse grows, so that every line always fits. */
@@ -213,7 +221,7 @@
     radial-gradient(circle closest-side, var(--dye) 22%, var(--night) 26% 42%, var(--stripe) 46% 66%, transparent 70%)
     center / var(--selvedge) var(--selvedge) repeat-x;
   color: var(--dye);
-  font-size: min(var(--largest), var(--room) / max(var(--lines), 1) / 11.5);
+  font-size: min(var(--largest), var(--room) / (var(--lines) * 9.4 + 7));
   font-weight: 800;
   line-height: 1;
   white-space: nowrap;
@@ -261,7 +269,7 @@
 }
 
 @media (min-aspect-ratio: 3 / 2) and (min-width: 760px) {
-  .hem:is(.top, .bottom) canvas { display: block; }
+  .hem:is(.top, .bottom):not(.crowded) canvas { display: block; }
 }
 
 .toasts {

@@ -13,15 +13,26 @@ live rope = session.game.world.swath.rope
 // The lines along the top are sung one to a beat.
 live sung_line = session.game.world.tick / 8
 
+var is_wide = true
+
+task follow_window {
+  loop {
+    (width, height) = Window.size()
+    @is_wide = width > height
+    await Window.wait_for(["resize"])
+  }
+}
+
 pub view Border() {
   for hem in Hem.all { <Lines hem={hem}/> }
 }
 
 view Lines(hem: Hem) {
-  live words = lines_on(hem, @verse)
+  live words = lines_on(hem, @verse, @is_wide)
 
   <ul
     class="hem {hem.name} {@rope.name}"
+    class.crowded={@words.size > 4}
     style.--lines={@words.size}
     aria-label="The chant, on the {hem.name} border"
   >

@@ -25,7 +25,7 @@ pub data Lens {
 }
 
 pub fn Lens.new(width: F64, height: F64, focus: Point) -> Lens {
-  pace = min(width / 6.5, height / 9.4)
+  pace = min(width / 6.5, (width / 19.0).clamp(height / 9.4, height / 7.5))
   Lens {
     width,
     height,
