@@ -1,10 +1,48 @@
-import test_tabs { css }
-import ./helpers { open_game }
+import test_tabs { BrowserTab, css, wait }
+import ./art/marks { Dye }
+import ./helpers { start_game }
 
 with test_tabs
 
-test "the bay at home is dyed cobalt" {
+// The commonest pure dye in a small box of the canvas, which is 682 by 420 in these tests. The
+// walker's feet are at (341, 286), and a pace there is 45 pixels wide.
+fn dye_near(tab: BrowserTab, x: F64, y: F64, spacing: F64 = 7.0) -> Dye? {
+  var seen = List<Text>()
+  for i in 0..25 {
+    color = tab.color_at(css("#stage"), x + spacing * F64(i % 5 - 2), y + spacing * F64(i / 5 - 2))
+    seen.push("#{color.r.hex(2)}{color.g.hex(2)}{color.b.hex(2)}")
+  }
+
+  present = Dye.all.filter(dye => dye != :ink and seen.has(dye.color))
+  present.max_by(dye => seen.count(color => color == dye.color))
+}
+
+test "the first rope dyes the wood for bees and the lake for snakes, and puts up a mountain" {
   set_time_limit(120s)
-  color = open_game().color_at(css("#stage"), 320, 352)
-  expect (color.r, color.g, color.b) == (0x1f, 0x62, 0xb4)
+  tab = start_game()
+  expect dye_near(tab, 450, 290) == :cobalt and dye_near(tab, 140, 300) != :madder
+  wait(2500ms)
+  tab.press("space")
+  wait(1000ms)
+  tab.press("escape")
+  wait(600ms)
+  expect dye_near(tab, 450, 290) == :gold and dye_near(tab, 140, 300) == :madder
+  expect dye_near(tab, 341, 275, spacing: 3) == :indigo
+
+  // The far side of the lake was out of the rope's reach.
+  expect dye_near(tab, 587, 305) == :cobalt
+}
+
+test "the gold rope is drawn at the walker's feet when it's time to be off the ground" {
+  set_time_limit(120s)
+  tab = start_game()
+  wait(2500ms)
+  expect dye_near(tab, 274, 287, spacing: 1) != :gold
+  wait(200ms)
+  expect dye_near(tab, 274, 287, spacing: 1) == :gold
+}
+
+test "nothing that a person might press breaks the page" {
+  set_time_limit(300s)
+  start_game().run_random_steps(25)
 }
