@@ -300,6 +300,9 @@
 .book {
   width: min(72rem, 96vw);
   max-width: none;
+}
+
+dialog {
   border: 3px solid var(--ink);
   background: var(--cream);
   color: var(--ink);

@@ -112,8 +112,11 @@ fn expression(face: Face) -> List<Mark> {
   match face {
     :smiling =>
       open_eyes + [:shape(:cream, "M122 138Q140 143 159 136Q154 152 140 152Q128 152 122 138Z")]
-    :singing =>
-      open_eyes + [:shape(:wine, oval(141, 146, 11, 10)), :patch(:rose, oval(141, 150, 6, 4))]
+    :singing => open_eyes + [
+      :shape(:wine, "M124 137Q140 141 157 135Q155 156 141 156Q127 156 124 137Z"),
+      :patch(:cream, "M127 139Q140 143 155 138L154 143Q140 147 128 143Z"),
+      :patch(:rose, oval(141, 152, 6, 3)),
+    ]
     :giggling => [
       :line(:ink, "M107 112Q119 98 130 112M150 111Q161 98 172 111"),
       :shape(:wine, "M118 134Q140 139 162 132Q158 158 140 158Q124 158 118 134Z"),

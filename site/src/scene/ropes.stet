@@ -3,7 +3,7 @@ import browser
 import math { pi }
 import vectors { vec2 }
 import ../art/marks { Dye }
-import ../art/press { stroke }
+import ../art/press { Pen, stroke }
 import ../rules/game { Game }
 import ../rules/swath { depth, middle_tick, reach, ticks_in_pass }
 import ../rules/words { Rope }
@@ -54,9 +54,17 @@ expect swinging_at(27.0) == Swinging { travel: 0.0, lift: 0.0 }
 expect swinging_at(23.0) == Swinging { travel: -4.0, lift: 0.0 }
 expect swinging_at(0.0).lift == 1.0 and swinging_at(64.0).lift == 1.0
 
+fn paces_south(game: Game, rope: Rope) -> F64 {
+  travel = swinging_at(game.rope_tick(rope)).travel
+  if rope == :onward { travel } else { -travel }
+}
+
+// Whether a rope is in the air between the walker and the eye.
+pub fn is_in_front(game: Game, rope: Rope) -> Bool { paces_south(game, rope) > half_depth }
+
 pub fn Aims.draw_rope(self, frame: Frame, game: Game, rope: Rope) {
   swinging = swinging_at(game.rope_tick(rope))
-  south = if rope == :onward { swinging.travel } else { -swinging.travel }
+  south = paces_south(game, rope)
   west = on_screen(frame.lens, :western, hand(game, rope))
   east = on_screen(frame.lens, :eastern, hand(game, rope))
 
@@ -68,13 +76,13 @@ pub fn Aims.draw_rope(self, frame: Frame, game: Game, rope: Rope) {
     points[i] = points[i].mix(overhead, swinging.lift)
   }
 
-  // A rope that's swinging between the walker and the eye is faint, so it isn't taken for one to
-  // hop.
-  faintness = if south > 0.0 { min(2.0 * (pi * swinging.lift).sin(), 1.0) } else { 0.0 }
-  frame.pen.save()
-  frame.pen.global_alpha = 1.0 - 0.72 * faintness
-  twist(frame, path_through(points), rope)
-  frame.pen.restore()
+  // A rope is slimmer in the air, so that the one to hop stands out.
+  twist(
+    frame.pen,
+    path_through(points),
+    rope,
+    frame.lens.pace * (0.16 - 0.06 * min(3.0 * swinging.lift, 1.0)),
+  )
 }
 
 fn lying(lens: Lens, west: Point, east: Point, middle: Point, south: F64) -> List<Point> {
@@ -96,14 +104,15 @@ fn hanging(lens: Lens, fist: Point, touch: Point, side: F64) -> List<Point> {
   })
 }
 
-fn twist(frame: Frame, path: Path2D, rope: Rope) {
+fn twist(pen: Pen, path: Path2D, rope: Rope, width: F64) {
   (dye, stripe) = dyes(rope)
-  width = 0.15 * frame.lens.pace
-  stroke(frame.pen, path, :ink, width * 1.6)
-  stroke(frame.pen, path, dye, width)
-  frame.pen.line_cap = :butt
-  frame.pen.set_line_dash([width * 0.55, width * 1.7])
-  stroke(frame.pen, path, stripe, width)
+  stroke(pen, path, :ink, width * 1.6)
+  stroke(pen, path, dye, width)
+  pen.save()
+  pen.line_cap = :butt
+  pen.set_line_dash([width * 0.55, width * 1.7])
+  stroke(pen, path, stripe, width)
+  pen.restore()
 }
 
 pub fn Aims.draw_chalk(self, frame: Frame, game: Game) {

@@ -4,12 +4,13 @@ import ../art/portraits { Girl }
 import ../art/press { Pen }
 import ../art/stamps { Stamps }
 import ../rules/game { Event, Game }
+import ../rules/words { Rope }
 import ./cloth
 import ./flourishes { Bursts }
 import ./frame { Frame }
 import ./girls { Portrait }
 import ./lens { Lens, Point, middle_of }
-import ./ropes { Aims }
+import ./ropes { Aims, is_in_front }
 import ./sky
 import ./things
 import ./walker { Poise }
@@ -71,8 +72,14 @@ pub fn Scene.draw(self, pen: Pen, game: Game) {
   flourishes.draw_bursts(frame, @bursts)
 
   flourishes.draw_cue(frame, game)
-  @aims.draw_rope(frame, game, :back)
-  @aims.draw_rope(frame, game, :onward)
+  for rope in Rope.all {
+    if not is_in_front(game, rope) { @aims.draw_rope(frame, game, rope) }
+  }
+
   walker.draw(frame, game, @poise)
+  for rope in Rope.all {
+    if is_in_front(game, rope) { @aims.draw_rope(frame, game, rope) }
+  }
+
   flourishes.draw_shouts(frame, game)
 }
