@@ -38,6 +38,9 @@ test "the gold rope is drawn at the walker's feet when it's time to be off the g
   tab = start_game()
   wait(2500ms)
   expect dye_near(tab, 274, 287, spacing: 1) != :gold
+
+  // It comes from the north, and is two rows away.
+  expect dye_near(tab, 274, 225, spacing: 1) == :gold
   wait(200ms)
   expect dye_near(tab, 274, 287, spacing: 1) == :gold
 }

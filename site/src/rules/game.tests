@@ -77,3 +77,14 @@ test "someone who never jumps can still hold any course" (x: i16, y: i16, way: W
     expect game.world.walker != start
   }
 }
+
+test "the cue counts down to the very moment that the rope comes, at any pace" {
+  var game = new_game()
+  for _ in 0..each(0, 2, 7, 16) { game.clear_next_rope() }
+  while game.ms_to_rope() is none { game.wait(7) }
+  companion = game.world.companion
+  game.wait((game.ms_to_rope() else 0) - 1)
+  expect game.world.companion == companion
+  game.wait(1)
+  expect game.world.companion != companion
+}
