@@ -14,6 +14,8 @@ pub fn watch_one_tick(edit world: World) {
   claim is_fair(old world.companion, world.companion, old world.verse)
 
   spec rope = world.swath.rope
+
+  // A tick only ever swaps a word for its rhyme, and words.stet proves that those are true.
   prove every word: Word { rhymes(word, word.rhyme(rope)) } by { every_rhyme_is_true(word, rope) }
   _ = world.turn_ropes()
 }
@@ -41,7 +43,11 @@ pub fn hesitate(edit world: World, way: Way) {
   require world.is_clear(way) and world.tick + 1 < first_sweeping_tick
   claim world.is_clear(way)
 
+  ahead = world.walker.beside(way)
   _ = world.turn_ropes()
+
+  // A rope that's in the air brushes nothing.
+  prove world.country.word_at(ahead) == (old world).country.word_at(ahead)
 }
 
 fn wait_for_next_pass(edit world: World, ahead: Spot) {

@@ -103,7 +103,9 @@ pub fn World.turn_ropes(edit self) -> Bool {
     @tick == 0 and @swing.rope != before.swing.rope
   }
 
-  claim if result { before.verse.has(before.companion) }
+  claim if result {
+    before.verse.has(before.companion) and @tick >= first_sweeping_tick
+  }
 
   if @tick + 1 == ticks_in_pass {
     @swing = @swing.next()
