@@ -14,9 +14,9 @@ pub view Welcome() {
       "Whatever a rope brushes becomes its rhyme. The gold rope moves things on, and the white one moves them back."
     </p>
     <p class="how for-keys">
-      "Wander with the " <kbd>"arrow keys"</kbd> ". Hop the ropes with " <kbd>"Space"</kbd> "."
+      "Wander with " <kbd>"arrows"</kbd> ". Hop with " <kbd>"Space"</kbd> " as the ring closes."
     </p>
-    <p class="how for-touch">"Hold the cloth where you want to go. Tap Hop as a rope comes."</p>
+    <p class="how for-touch">"Hold the cloth where you want to go. Tap Hop as the ring closes."</p>
     <button class="go" autofocus on.click={session.play()}>
       if session.phase == :waiting { "Jump in" } else { "Carry on" }
     </button>
