@@ -2,7 +2,7 @@
 import storage
 import ./rules/game { Event, Game }
 import ./rules/keepsake { Journey, journey_of, restore, square_digits, square_key, square_of }
-import ./rules/spot { Spot }
+import ./rules/spot { Spot, home }
 
 // Whether another tab has saved since this one last loaded.
 pub var is_stale = false
@@ -31,7 +31,25 @@ pub fn keep(game: Game, events: [Event]) {
     @squares.set(square_key(corner), square_digits(game.world.country, corner))
   }
 
+  if touched.is_empty() { retry_squares() }
   @journey.set(journey_of(game, max(@best_streak, game.streak)))
+}
+
+// Squares that couldn't be saved go along with the next one that's set, so this sets one unchanged.
+fn retry_squares() {
+  key = square_key(home)
+  if @squares.has_failed { @squares.set(key, @squares.all.get(key) else "") }
+}
+
+// There may be room again while the game is paused, when nothing else would save.
+task retry_failed_saves {
+  run while (@squares.has_failed or @journey.has_failed) and not @is_stale
+
+  loop {
+    await sleep(1s)
+    retry_squares()
+    if @journey.has_failed { @journey.set(@journey.value) }
+  }
 }
 
 pub fn forget() {

@@ -1,4 +1,4 @@
-import test_tabs { css, wait }
+import test_tabs { BrowserTab, css, wait }
 import ./helpers { open_game, start_game, text_of }
 
 with test_tabs
@@ -42,4 +42,47 @@ test "the game goes on when nothing can be saved" {
   wait(400ms)
   expect text_of(tab, ".situation") == "Your goat can climb anything. 1 west of home"
   expect text_of(tab, ".tally") == "1 clean jump strolling · best 1"
+}
+
+const failure_notice = "Your changes couldn't be saved on this device."
+
+fn clear_first_rope_with_storage_full() -> BrowserTab {
+  tab = start_game()
+  tab.set_storage_full(true)
+  wait(2500ms)
+  tab.press("space")
+  wait(800ms)
+  expect tab.has_text(css("body"), failure_notice)
+  tab
+}
+
+test "what a rope changed while storage was full is saved with the next step" {
+  set_time_limit(120s)
+  tab = clear_first_rope_with_storage_full()
+  tab.set_storage_full(false)
+  tab.press("right")
+  wait(100ms)
+  tab.press("escape")
+  tab.reload()
+  tab.click("Jump in")
+  expect text_of(tab, ".situation") == "Your goat can climb anything. 1 east of home"
+  lines = tab.texts(css(".hem li"))
+  expect lines.has("bees to seas") and lines.has("snake to cake") and not lines.has("trees to bees")
+}
+
+test "a paused game is saved once there's room, and doesn't nag until then" {
+  set_time_limit(120s)
+  tab = clear_first_rope_with_storage_full()
+  tab.press("escape")
+  tab.click("Dismiss")
+  wait(1100ms)
+  expect not tab.has_text(css("body"), failure_notice)
+  tab.set_storage_full(false)
+  wait(1100ms)
+  tab.reload()
+  tab.click("Jump in")
+  expect text_of(tab, ".situation") == "Your goat can climb anything. At home"
+  expect text_of(tab, ".tally") == "0 clean jumps slowly · best 1"
+  lines = tab.texts(css(".hem li"))
+  expect lines.has("bees to seas") and lines.has("snake to cake") and not lines.has("trees to bees")
 }
