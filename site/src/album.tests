@@ -1,5 +1,8 @@
 import test_tabs { BrowserTab, css, wait }
 import ./helpers { open_game, start_game, text_of }
+import ./rules/atlas { first_word }
+import ./rules/spot { Spot }
+import ./twin { Twin }
 
 with test_tabs
 
@@ -16,6 +19,40 @@ test "a reload finds the walker, the goat and the changed land as they were left
   expect text_of(tab, ".tally") == "0 clean jumps slowly · best 1"
   lines = tab.texts(css(".hem li"))
   expect lines.has("bees to seas") and lines.has("snake to cake") and not lines.has("trees to bees")
+}
+
+test "a walker who goes far away and reloads finds each place on the way back as it was left" {
+  set_time_limit(300s)
+  var twin = Twin()
+  twin.walk(:east, 2)
+  for _ in 0..32 { twin.play_frame() }
+  twin.walk(:west, 28)
+  twin.reload()
+  twin.expect_same_world()
+  for paces in [14, 14] {
+    twin.walk(:east, paces)
+    twin.expect_same_world()
+  }
+}
+
+// The first rope comes from the north. It brushes the walker's row at 2.7 s.
+test "a reload in the middle of a sweep keeps the rows that were brushed, and only those" {
+  set_time_limit(120s)
+  (frames, last_row, companion) = each((26, -1, "boat"), (27, 0, "goat"))
+  var twin = Twin()
+  for _ in 0..frames { twin.play_frame() }
+  twin.reload()
+  for y in -4..=4 {
+    spot = Spot { x: 2, y }
+    expect (twin.game.world.country.word_at(spot) != first_word(spot)) == (y <= last_row)
+  }
+
+  expect twin.game.world.companion.name == companion
+  twin.expect_same_world()
+
+  // The next rope starts again from the top.
+  for _ in 0..32 { twin.play_frame() }
+  twin.expect_same_world()
 }
 
 test "two tabs take turns at one journey, and neither undoes the other" {
