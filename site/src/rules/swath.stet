@@ -2,7 +2,7 @@
 //
 // A pass is 32 ticks long, however quick the chant is. While the rope is overhead it follows the
 // walker. Then its aim is fixed, it comes down, and it sweeps one row on each tick.
-import ./spot { Spot }
+import ./spot { Spot, Way }
 import ./words { Rope }
 
 pub const ticks_in_pass = 32
@@ -35,6 +35,12 @@ pub fn Swing.next(self) -> Swing {
   Swing.all[(Int(self) + 1) % Swing.all.size]
 }
 
+pub fn Swing.is_wide(self) -> Bool { self is :wide_east | :wide_west }
+
+pub fn Swing.side(self) -> Way {
+  if @aside > 0 { :east } else { :west }
+}
+
 pub data Swath { rope: Rope, middle: Spot }
 
 pub fn Swing.aim_at(self, walker: Spot) -> Swath {
@@ -60,6 +66,11 @@ pub spec fn Swath.surrounds(self, walker: Spot) -> Bool {
   every spot: Spot {
     if spot.paces_to(walker) <= 1 { @covers(spot) }
   }
+}
+
+// How many steps this way it would take to come level with the swath's widest row.
+pub spec fn Swath.paces_aside(self, walker: Spot, way: Way) -> Int {
+  (if way == :east { @middle.x - walker.x } else { walker.x - @middle.x }) - reach(0)
 }
 
 // The tick on which the rope gets to this spot's row. The ropes turn opposite ways, so the onward

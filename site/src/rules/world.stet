@@ -17,31 +17,37 @@ pub type World {
   pub readonly verse: List<Word>,
   // Whether this rope has got as far as the walker's row. It has only one try at them.
   pub readonly has_passed: Bool,
+  // Whether the walker might meet this rope: it's aimed at them, or they've stepped toward it.
+  pub readonly may_meet: Bool = true,
 }
   // Whatever the rope has yet to brush is already in the chant.
   claim every spot: Spot {
     if @swath.covers(spot) and @swath.tick_at(spot) > @tick { @verse.has(@country.word_at(spot)) }
   }
   claim if @swath.covers(@walker) and not @has_passed { @verse.has(@companion) }
+  claim if @may_meet and not @has_passed { @verse.has(@companion) }
+  // Otherwise it would take them two steps to get under it.
+  claim @may_meet or @swath.paces_aside(@walker, @swing.side()) >= 2
+  claim @may_meet or @swing.is_wide()
   claim @swath.rope == @swing.rope
   claim if @tick < aimed_tick { not @has_passed }
   claim if @tick < aimed_tick and @swing.rope == :onward { @swath.surrounds(@walker) }
 
 pub fn World.new(take country: Country, walker: Spot, companion: Word) -> World {
   swath = Swing.first.aim_at(walker)
-  verse = compose(swath, country, walker, companion)
+  verse = compose(swath, country, companion, true)
   World { country, walker, companion, swing: :first, swath, tick: 0, verse, has_passed: false }
 }
 
-fn compose(swath: Swath, country: Country, walker: Spot, companion: Word) -> List<Word> {
+fn compose(swath: Swath, country: Country, companion: Word, may_meet: Bool) -> List<Word> {
   claim every spot: Spot {
     if swath.covers(spot) { result.has(country.word_at(spot)) }
   }
 
-  claim if swath.covers(walker) { result.has(companion) }
+  claim if may_meet { result.has(companion) }
 
   verse = words_under(swath, country)
-  if swath.covers(walker) { [companion] + verse.filter(word => word != companion) } else { verse }
+  if may_meet { [companion] + verse.filter(word => word != companion) } else { verse }
 }
 
 table can_cross(footing: Footing, companion: Word) -> Bool {
@@ -65,11 +71,11 @@ pub fn World.step(edit self, way: Way) -> Bool {
 
   if not @is_clear(way) { return false }
   @walker = @walker.beside(way)
+  if way == @swing.side() { @may_meet = true }
   if @tick < aimed_tick {
     @swath = @swing.aim_at(@walker)
-    @verse = in_order_of(@verse, compose(@swath, @country, @walker, @companion))
-  } else if not @has_passed and not @verse.has(@companion) {
-    // The walker may be running into a rope that was going wide.
+    @verse = in_order_of(@verse, compose(@swath, @country, @companion, @may_meet))
+  } else if @may_meet and not @has_passed and not @verse.has(@companion) {
     @verse.push(@companion)
   }
 
@@ -110,7 +116,8 @@ pub fn World.turn_ropes(edit self) -> Bool {
   if @tick + 1 == ticks_in_pass {
     @swing = @swing.next()
     @swath = @swing.aim_at(@walker)
-    @verse = compose(@swath, @country, @walker, @companion)
+    @may_meet = not @swing.is_wide()
+    @verse = compose(@swath, @country, @companion, @may_meet)
     @tick = 0
     @has_passed = false
     return false

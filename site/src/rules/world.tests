@@ -53,6 +53,17 @@ test "a rope that goes wide leaves the companion out, unless the walker runs int
   expect world.turn_by(11) == 1 and world.companion == :boat
 }
 
+test "the first step toward a wide rope adds the companion's line, and no other step does" {
+  var world = World(Country(), Spot { x: 0, y: -5 }, :boat)
+  world.turn_by(3 * 32 + each(0, 17, 18, 22))
+  expect world.swing == :wide_east and world.companion == :goat
+  for way in [Way.west, :north, :south] { expect world.step(way) and not world.verse.has(:goat) }
+  expect world.step(:east) and world.verse.has(:goat)
+
+  // The line stays, so that it doesn't flicker as the walker weaves about.
+  expect world.step(:north) and world.verse.has(:goat)
+}
+
 test "every line that's chanted comes true, and is chanted once" (x: i16, y: i16) {
   var world = World(Country(), Spot { x, y }, :boat)
   for _ in 0..4 {
