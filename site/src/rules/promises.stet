@@ -1,7 +1,7 @@
 // The brief's promises, as claims about any world at all. The page never calls these functions.
 // They act out what a walker would see, so that the prover can check it.
 import ./spot { Spot, Way }
-import ./swath { first_sweeping_tick, ticks_in_pass }
+import ./swath { aimed_tick, first_sweeping_tick, ticks_in_pass }
 import ./words { Word, either_rope_clears_an_obstacle, every_rhyme_is_true }
 import ./world { World }
 
@@ -25,6 +25,26 @@ spec fn is_fair(was: Word, now: Word, verse: [Word]) -> Bool {
 }
 
 spec fn rhymes(a: Word, b: Word) -> Bool { a.rime == b.rime and a.onset != b.onset }
+
+// Once a rope's aim is fixed, each line about the land comes true, wherever the walker goes. They
+// take the step in `steps`, if any, before each tick.
+pub fn walk_through_a_sweep(edit world: World, steps: Map<Int, Way>) {
+  require aimed_tick <= world.tick < first_sweeping_tick
+  spec start = old world
+  claim every word in start.verse {
+    (start.may_meet and word == start.companion) or any spot: Spot {
+      start.country.word_at(spot) == word and world.country.word_at(spot) == word.rhyme(start.swath.rope)
+    }
+  }
+
+  while world.tick + 1 < ticks_in_pass {
+    invariant world.swath == start.swath and world.tick >= start.tick
+    invariant every spot: Spot { world.country.word_at(spot) == start.word_after(world.tick - start.tick, spot) }
+
+    if steps.get(world.tick) is some(way) { _ = world.step(way) }
+    _ = world.turn_ropes()
+  }
+}
 
 // Nobody is stranded. Pick any way and stand still, and it's clear when one of the next three
 // passes begins.

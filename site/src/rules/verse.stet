@@ -4,14 +4,34 @@ import ./spot { Spot }
 import ./swath { Swath }
 import ./words { Rope, Word }
 
+pub spec fn is_under(word: Word, swath: Swath, country: Country) -> Bool {
+  any spot: Spot { swath.covers(spot) and country.word_at(spot) == word }
+}
+
+pub spec fn has_no_repeats(verse: [Word]) -> Bool {
+  every word: Word { verse.count(other => other == word) <= 1 }
+}
+
 // Names each word in the swath once, beginning with the commonest.
 pub fn words_under(swath: Swath, country: Country) -> List<Word> {
   claim every spot: Spot {
     if swath.covers(spot) { result.has(country.word_at(spot)) }
   }
 
+  claim every word in result { is_under(word, swath, country) }
+  claim has_no_repeats(result)
+
   var found = List<Word>()
   for spot in swath.spots() { found.push(country.word_at(spot)) }
+  commonest_first(found)
+}
+
+fn commonest_first(found: [Word]) -> List<Word> {
+  claim every word: Word { result.has(word) == found.has(word) }
+  claim has_no_repeats(result)
+
+  prove has_no_repeats(Word.all)
+  prove has_no_repeats(Word.all.filter(word => found.has(word)))
   Word.all.filter(word => found.has(word)).sorted_by(word => -found.count(other => other == word))
 }
 
@@ -19,6 +39,7 @@ pub fn words_under(swath: Swath, country: Country) -> List<Word> {
 // moves.
 pub fn in_order_of(earlier: [Word], verse: [Word]) -> List<Word> {
   claim every word: Word { result.has(word) == verse.has(word) }
+  claim is_permutation(result, verse)
 
   verse.sorted_by(word => earlier.find(word) else earlier.size)
 }

@@ -3,7 +3,7 @@
 import ./country { Country }
 import ./spot { Spot, Way }
 import ./swath { Swath, Swing, Tick, aimed_tick, first_sweeping_tick, ticks_in_pass }
-import ./verse { in_order_of, words_under }
+import ./verse { has_no_repeats, in_order_of, is_under, words_under }
 import ./words { Footing, Word }
 
 pub type World {
@@ -29,6 +29,13 @@ pub type World {
   // Otherwise it would take them two steps to get under it.
   claim @may_meet or @swath.paces_aside(@walker, @swing.side()) >= 2
   claim @may_meet or @swing.is_wide()
+  // The chant has nothing else in it when the rope lands, and no line twice.
+  claim if @tick < first_sweeping_tick {
+    every word in @verse {
+      is_under(word, @swath, @country) or (@may_meet and word == @companion)
+    }
+  }
+  claim has_no_repeats(@verse)
   claim @swath.rope == @swing.rope
   claim if @tick < aimed_tick { not @has_passed }
   claim if @tick < aimed_tick and @swing.rope == :onward { @swath.surrounds(@walker) }
@@ -45,6 +52,11 @@ fn compose(swath: Swath, country: Country, companion: Word, may_meet: Bool) -> L
   }
 
   claim if may_meet { result.has(companion) }
+  claim every word in result {
+    is_under(word, swath, country) or (may_meet and word == companion)
+  }
+
+  claim has_no_repeats(result)
 
   verse = words_under(swath, country)
   if may_meet { [companion] + verse.filter(word => word != companion) } else { verse }
@@ -69,6 +81,16 @@ pub fn World.step(edit self, way: Way) -> Bool {
   // However far the walker wanders, nothing is changed or forgotten.
   claim identical(@country, old @country) and @companion == old @companion
 
+  // A step doesn't turn the ropes. Once the aim is fixed, the only line that it can add to the
+  // chant is the companion's.
+  claim @tick == old @tick and @swing == old @swing and @has_passed == old @has_passed
+  claim @may_meet == (old @may_meet or (result and way == @swing.side()))
+  claim if @tick >= aimed_tick {
+    @swath == old @swath
+      and (@verse == old @verse
+        or (not old @may_meet and @may_meet and @verse == old @verse + [@companion]))
+  }
+
   if not @is_clear(way) { return false }
   @walker = @walker.beside(way)
   if way == @swing.side() { @may_meet = true }
@@ -85,6 +107,13 @@ pub fn World.step(edit self, way: Way) -> Bool {
 // Whether the rope will brush this spot on the next tick.
 pub fn World.is_due(self, spot: Spot) -> Bool {
   @swath.covers(spot) and @swath.tick_at(spot) == @tick + 1
+}
+
+// What this spot will be when the rope has swept on for so many ticks.
+pub spec fn World.word_after(self, ticks: Int, spot: Spot) -> Word {
+  word = @country.word_at(spot)
+  is_brushed = @swath.covers(spot) and @tick < @swath.tick_at(spot) <= @tick + ticks
+  if is_brushed { word.rhyme(@swath.rope) } else { word }
 }
 
 // Turns the ropes by one tick, and returns true if one has just come under the walker's feet.
@@ -105,8 +134,9 @@ pub fn World.turn_ropes(edit self) -> Bool {
       and @swing == before.swing
       and @swath == before.swath
       and @verse == before.verse
+      and @may_meet == before.may_meet
   } else {
-    @tick == 0 and @swing.rope != before.swing.rope
+    @tick == 0 and @swing.rope != before.swing.rope and @may_meet == @swath.covers(@walker)
   }
 
   claim if result {
