@@ -2,7 +2,7 @@
 import widgets/toasts
 import ./album
 import ./rules/country { Country }
-import ./rules/game { Event, Game }
+import ./rules/game { Event, FrameMs, Game }
 import ./rules/spot { Way, home }
 import ./rules/steering { Steering }
 import ./rules/tune { notes_for }
@@ -76,7 +76,7 @@ pub fn hop() {
   if @phase == :playing { _ = @game.hop() }
 }
 
-pub fn advance(ms: Int) -> List<Event> {
+pub fn advance(ms: FrameMs) -> List<Event> {
   if @phase != :playing { return [] }
   events = @game.advance(ms, @steering.ways_from(@game.world.walker))
   for event in events { respond_to(event) }

@@ -1,18 +1,16 @@
 // The canvas, and the loop that keeps it moving.
 import browser
+import ./rules/game { longest_frame_ms }
 import ./scene/lens { focus_level }
 import ./scene/scene { Scene, Screen }
 import ./session
-
-// A hidden or busy tab gets no frames, so a longer gap than this is cut short.
-const longest_frame_ms = 100.0
 
 // On a very large or dense screen, the canvas has fewer pixels than the glass.
 const most_pixels = 5_000_000.0
 
 // After this many slow frames in a row, a dense screen trades its sharpness for speed.
 const most_slow_frames = 45
-const slow_frame_ms = 36.0
+const slow_frame_ms = 36
 
 var densest = 2.0
 
@@ -54,15 +52,15 @@ fn animate(canvas: HTMLCanvasElement) {
   loop {
     scene.draw(pen, session.game)
     now = (await Window.next_frame()).floor()
-    ms = (now - last_frame).clamp(0.0, longest_frame_ms)
+    ms = (now - last_frame).to_int_clamped(0, longest_frame_ms)
     last_frame = now
     slow_frames = if ms > slow_frame_ms { slow_frames + 1 } else { 0 }
     if slow_frames == most_slow_frames { @densest = 1.0 }
 
-    events = session.advance(ms.to_int_clamped())
+    events = session.advance(ms)
     if measure(canvas) != scene.screen { scene = fit_scene(canvas) }
     is_calm = Window.matches_media("(prefers-reduced-motion: reduce)")
-    scene.advance(ms / 1000.0, session.game, events, is_calm)
+    scene.advance(F64(ms) / 1000.0, session.game, events, is_calm)
   }
 }
 

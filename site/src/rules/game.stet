@@ -14,6 +14,11 @@ const landing_ms = 120
 // early.
 const grace_ms = 100
 
+// A hidden or busy tab gets no frames, so a longer gap than this is cut short.
+pub const longest_frame_ms = 100
+
+pub type FrameMs = Int where 0 <= it <= longest_frame_ms
+
 // Something to be seen or heard.
 pub type Event =
   | ticked(tick: Int)
@@ -41,8 +46,8 @@ pub type Game {
   pub readonly stride: Timer = Timer {},
   pub readonly flight: Timer = Timer { spent: landing_ms },
   pub readonly giggle: Timer = Timer {},
-  // This runs from when a rope comes underfoot until the jump is judged.
-  grace: Timer = Timer {},
+  // This counts from when a rope comes underfoot until the jump is judged.
+  underfoot_ms: Int? = none,
   since_tick_ms: Int = 0,
 }
   claim @streak >= 0
@@ -77,21 +82,22 @@ pub fn Game.hop(edit self) -> Bool {
   true
 }
 
-// Lets time pass, while the walker takes the first of `ways` that's clear.
-pub fn Game.advance(edit self, ms: Int, ways: [Way]) -> List<Event> {
+// Lets a frame pass, while the walker takes the first of `ways` that's clear.
+pub fn Game.advance(edit self, ms: FrameMs, ways: [Way]) -> List<Event> {
   var events = List<Event>()
-  for _ in 0..ms {
-    @stride.spent += 1
-    @flight.spent += 1
-    @giggle.spent += 1
-    if @giggle.is_running() { continue }
-
-    if not @stride.is_running() { @walk(ways, edit events) }
-    @keep_time(edit events)
-    if @grace.is_running() { @judge_jump(edit events) }
-  }
-
+  for _ in 0..ms { @pass_millisecond(ways, edit events) }
   events
+}
+
+fn Game.pass_millisecond(edit self, ways: [Way], edit events: List<Event>) {
+  @stride.spent += 1
+  @flight.spent += 1
+  @giggle.spent += 1
+  if @giggle.is_running() { return }
+
+  if not @stride.is_running() { @walk(ways, edit events) }
+  @keep_time(edit events)
+  if @underfoot_ms is some(ms) { @judge_jump(ms, edit events) }
 }
 
 fn Game.walk(edit self, ways: [Way], edit events: List<Event>) {
@@ -109,6 +115,7 @@ fn Game.walk(edit self, ways: [Way], edit events: List<Event>) {
 }
 
 fn Game.keep_time(edit self, edit events: List<Event>) {
+  if @underfoot_ms is some(ms) { @underfoot_ms = ms + 1 }
   @since_tick_ms += 1
   if @since_tick_ms < tick_ms(@streak) { return }
   @since_tick_ms = 0
@@ -117,26 +124,26 @@ fn Game.keep_time(edit self, edit events: List<Event>) {
     if @world.is_due(spot) { events.push(:brushed(spot, @world.country.word_at(spot))) }
   }
 
-  if @world.turn_ropes() { @grace = Timer { length: grace_ms } }
+  if @world.turn_ropes() { @underfoot_ms = 1 }
   events.push(:ticked(@world.tick))
   @look_underfoot(edit events)
 }
 
-fn Game.judge_jump(edit self, edit events: List<Event>) {
+fn Game.judge_jump(edit self, underfoot_ms: Int, edit events: List<Event>) {
   claim if (old @flight).is_running() { @streak == old @streak + 1 and @giggle == old @giggle }
-  claim if not (old @flight).is_running() and not @grace.is_running() {
+  claim if not (old @flight).is_running() and @underfoot_ms is none {
     @streak == 0 and @giggle.is_running()
   }
 
   // Tripping costs the streak, and nothing else.
   claim identical(@world, old @world) and identical(@found, old @found)
 
-  @grace.spent += 1
   if @flight.is_running() {
-    @grace = Timer {}
+    @underfoot_ms = none
     @streak += 1
     events.push(:cleared)
-  } else if not @grace.is_running() {
+  } else if underfoot_ms >= grace_ms {
+    @underfoot_ms = none
     @giggle = Timer { length: giggle_ms }
     @streak = 0
     events.push(:tripped)

@@ -3,7 +3,16 @@ import ./spot { home }
 
 fn new_game() -> Game { Game(World(Country(), home, :boat), []) }
 
-fn Game.wait(edit self, ms: Int) -> ignorable List<Event> { @advance(ms, []) }
+fn Game.hold(edit self, ms: Int, ways: [Way]) -> List<Event> {
+  var events = List<Event>()
+  for spent in 0..ms by longest_frame_ms {
+    events += @advance(min(ms - spent, longest_frame_ms), ways)
+  }
+
+  events
+}
+
+fn Game.wait(edit self, ms: Int) -> ignorable List<Event> { @hold(ms, []) }
 
 fn Game.clear_next_rope(edit self) {
   while (@ms_to_rope() else 1000) > 150 { @wait(10) }
@@ -34,7 +43,7 @@ test "after a trip, everything waits for the giggle and then starts slowly" {
   for _ in 0..4 { game.clear_next_rope() }
   while not game.wait(1).has(:tripped) {}
   expect game.streak == 0 and not game.hop()
-  expect game.advance(1199, [:north]) == []
+  expect game.hold(1199, [:north]) == []
   expect game.wait(1000).count(event => event is :ticked(_)) == 10
 }
 
@@ -57,7 +66,7 @@ test "a coat keeps the walker up for longer" {
 
 test "walking finds each word once" {
   var game = new_game()
-  events = game.advance(960, [:north])
+  events = game.hold(960, [:north])
   expect game.world.walker == Spot { x: 0, y: -4 }
   expect events.filter(event => event is :found(_)) == [:found(:tray), :found(:bay), :found(:dune)]
 }
@@ -73,7 +82,7 @@ test "someone who never jumps can still hold any course" (x: i16, y: i16, way: W
   var game = Game(World(Country(), Spot { x, y }, :coat), [])
   for _ in 0..3 {
     start = game.world.walker
-    _ = game.advance(3 * (3200 + giggle_ms), [way])
+    _ = game.hold(3 * (3200 + giggle_ms), [way])
     expect game.world.walker != start
   }
 }
