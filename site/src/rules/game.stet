@@ -1,9 +1,11 @@
 // The world in time: walking, hopping, tripping, and the words that the walker has found.
 import ./spot { Spot, Way }
-import ./swath { ticks_in_pass }
+import ./swath { aimed_tick, first_sweeping_tick, ticks_in_pass }
 import ./tempo { tick_ms }
 import ./words { Rope, Word }
 import ./world { World }
+
+part frames
 
 pub const giggle_ms = 1200
 
@@ -51,6 +53,7 @@ pub type Game {
   since_tick_ms: Int = 0,
 }
   claim @streak >= 0
+  claim 0 <= @since_tick_ms < 100
 
 pub fn Game.new(take world: World, found: [Word]) -> Game {
   Game { came_from: world.walker, found: Set.of(found + [world.companion]), world }
@@ -75,6 +78,8 @@ pub fn Game.ms_to_rope(self) -> Int? {
 
 // Returns false if the walker can't hop yet.
 pub fn Game.hop(edit self) -> Bool {
+  claim identical(self, Game { ..old self, flight: @flight })
+
   if @giggle.is_running() or @flight.spent < @flight.length + landing_ms { return false }
 
   // A coat billows, and lets its wearer down slowly.
@@ -84,12 +89,23 @@ pub fn Game.hop(edit self) -> Bool {
 
 // Lets a frame pass, while the walker takes the first of `ways` that's clear.
 pub fn Game.advance(edit self, ms: FrameMs, ways: [Way]) -> List<Event> {
+  claim @follows(old self, ms)
+
   var events = List<Event>()
-  for _ in 0..ms { @pass_millisecond(ways, edit events) }
+  for spent in 0..ms {
+    invariant @follows(old self, spent)
+
+    spec before = self
+    @pass_millisecond(ways, edit events)
+    proof frames_add_up(old self, before, self, spent, 1)
+  }
+
   events
 }
 
 fn Game.pass_millisecond(edit self, ways: [Way], edit events: List<Event>) {
+  claim @follows(old self, 1)
+
   @stride.spent += 1
   @flight.spent += 1
   @giggle.spent += 1
@@ -97,7 +113,7 @@ fn Game.pass_millisecond(edit self, ways: [Way], edit events: List<Event>) {
 
   if not @stride.is_running() { @walk(ways, edit events) }
   @keep_time(edit events)
-  if @underfoot_ms is some(ms) { @judge_jump(ms, edit events) }
+  if @underfoot_ms is not none { @judge_jump(edit events) }
 }
 
 fn Game.walk(edit self, ways: [Way], edit events: List<Event>) {
@@ -129,7 +145,8 @@ fn Game.keep_time(edit self, edit events: List<Event>) {
   @look_underfoot(edit events)
 }
 
-fn Game.judge_jump(edit self, underfoot_ms: Int, edit events: List<Event>) {
+fn Game.judge_jump(edit self, edit events: List<Event>) {
+  proved require @underfoot_ms is not none
   claim if (old @flight).is_running() { @streak == old @streak + 1 and @giggle == old @giggle }
   claim if not (old @flight).is_running() and @underfoot_ms is none {
     @streak == 0 and @giggle.is_running()
@@ -142,7 +159,7 @@ fn Game.judge_jump(edit self, underfoot_ms: Int, edit events: List<Event>) {
     @underfoot_ms = none
     @streak += 1
     events.push(:cleared)
-  } else if underfoot_ms >= grace_ms {
+  } else if @underfoot_ms is some(ms) and ms >= grace_ms {
     @underfoot_ms = none
     @giggle = Timer { length: giggle_ms }
     @streak = 0
@@ -151,6 +168,8 @@ fn Game.judge_jump(edit self, underfoot_ms: Int, edit events: List<Event>) {
 }
 
 fn Game.look_underfoot(edit self, edit events: List<Event>) {
+  claim identical(self, Game { ..old self, found: @found })
+
   for word in [@world.country.word_at(@world.walker), @world.companion] {
     if @found.has(word) { continue }
     @found.add(word)

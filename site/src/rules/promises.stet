@@ -1,5 +1,6 @@
 // The brief's promises, as claims about any world at all. The page never calls these functions.
 // They act out what a walker would see, so that the prover can check it.
+import ./game { FrameMs, Game, frames_add_up, notice_ms }
 import ./spot { Spot, Way }
 import ./swath { aimed_tick, first_sweeping_tick, ticks_in_pass }
 import ./words { Word, either_rope_clears_an_obstacle, every_rhyme_is_true }
@@ -20,6 +21,36 @@ pub fn watch_one_tick(edit world: World) {
   _ = world.turn_ropes()
 }
 
+// All that a player can do in one frame.
+pub data Move { hops: Bool, ms: FrameMs, ways: List<Way> }
+
+// Whatever changes in the next 125 ms is in the chant now, with the rope that will change it. So
+// each line is there for all of the last 125 ms before it lands, whatever the player does.
+pub fn play_for_a_moment(edit game: Game, moves: [Move]) {
+  spec start = old game.world
+  claim every spot: Spot {
+    was_chanted(start.country.word_at(spot), game.world.country.word_at(spot), start)
+  }
+
+  claim was_chanted(start.companion, game.world.companion, start)
+
+  var spent = 0
+  for move in moves {
+    invariant 0 <= spent <= notice_ms and game.follows(old game, spent)
+
+    if spent + move.ms > notice_ms { break }
+    if move.hops { _ = game.hop() }
+    spec before = game
+    _ = game.advance(move.ms, move.ways)
+    proof frames_add_up(old game, before, game, spent, move.ms)
+    spent += move.ms
+  }
+}
+
+spec fn was_chanted(was: Word, now: Word, start: World) -> Bool {
+  now == was or (start.verse.has(was) and now == was.rhyme(start.swath.rope))
+}
+
 spec fn is_fair(was: Word, now: Word, verse: [Word]) -> Bool {
   now == was or (rhymes(was, now) and verse.has(was))
 }
@@ -33,13 +64,16 @@ pub fn walk_through_a_sweep(edit world: World, steps: Map<Int, Way>) {
   spec start = old world
   claim every word in start.verse {
     (start.may_meet and word == start.companion) or any spot: Spot {
-      start.country.word_at(spot) == word and world.country.word_at(spot) == word.rhyme(start.swath.rope)
+      start.country.word_at(spot) == word
+        and world.country.word_at(spot) == word.rhyme(start.swath.rope)
     }
   }
 
   while world.tick + 1 < ticks_in_pass {
     invariant world.swath == start.swath and world.tick >= start.tick
-    invariant every spot: Spot { world.country.word_at(spot) == start.word_after(world.tick - start.tick, spot) }
+    invariant every spot: Spot {
+      world.country.word_at(spot) == start.word_after(world.tick - start.tick, spot)
+    }
 
     if steps.get(world.tick) is some(way) { _ = world.step(way) }
     _ = world.turn_ropes()

@@ -9,6 +9,7 @@ pub const full_speed_streak = 14
 // How many milliseconds a tick lasts, after `streak` clean jumps in a row.
 pub fn tick_ms(streak: Int) -> Int {
   require streak >= 0
+  claim 25 <= result <= 100
 
   tick_lengths[min(streak, full_speed_streak)]
 }

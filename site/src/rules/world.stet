@@ -116,6 +116,10 @@ pub spec fn World.word_after(self, ticks: Int, spot: Spot) -> Word {
   if is_brushed { word.rhyme(@swath.rope) } else { word }
 }
 
+spec fn World.has_reached_walker(self) -> Bool {
+  @tick >= first_sweeping_tick and @swath.tick_at(@walker) <= @tick
+}
+
 // Turns the ropes by one tick, and returns true if one has just come under the walker's feet.
 pub fn World.turn_ropes(edit self) -> Bool {
   spec before = old self
@@ -139,6 +143,9 @@ pub fn World.turn_ropes(edit self) -> Bool {
     @tick == 0 and @swing.rope != before.swing.rope and @may_meet == @swath.covers(@walker)
   }
 
+  // A rope meets the walker once, as it reaches their row, if they're on its ground.
+  claim result == (@has_reached_walker() and not before.has_passed and @swath.covers(@walker))
+  claim @has_passed == (@has_reached_walker() or (before.has_passed and @tick > 0))
   claim if result {
     before.verse.has(before.companion) and @tick >= first_sweeping_tick
   }

@@ -1,0 +1,87 @@
+// What may happen in a frame. The claims on Game.advance are written in these terms.
+part of game
+
+// A line is in the chant for at least this long before it lands. That's five ticks at full speed,
+// and longer than any frame.
+pub const notice_ms = 125
+
+const shortest_tick_ms = 25
+
+// This game is what `before` may have become in `ms`, which is no longer than notice_ms.
+pub spec fn Game.follows(self, before: Game, ms: Int) -> Bool {
+  @has_kept_time(before, ms)
+    and @has_kept_stride(before, ms)
+    and @has_swept_land(before)
+    and @has_swept_companion(before, ms)
+}
+
+pub spec fn Game.ticks_since(self, before: Game) -> Int {
+  ticks = @world.tick - before.world.tick
+  if ticks >= 0 { ticks } else { ticks + ticks_in_pass }
+}
+
+// A rope always changes the companion as it comes underfoot, and nothing else does.
+pub spec fn Game.has_met_rope_since(self, before: Game) -> Bool {
+  @world.companion != before.world.companion
+}
+
+// A clean jump can shorten the tick that's under way, so this much of it may already be used up.
+spec fn Game.head_start_ms(self) -> Int { min(@since_tick_ms, shortest_tick_ms - 1) }
+
+spec fn Game.is_in_same_sweep(self, before: Game) -> Bool {
+  aimed_tick <= before.world.tick <= @world.tick
+}
+
+// No tick has been shorter than the shortest.
+spec fn Game.has_kept_time(self, before: Game, ms: Int) -> Bool {
+  @ticks_since(before) * shortest_tick_ms + @head_start_ms() <= before.head_start_ms() + ms
+}
+
+// There's no new step until the last one is over.
+spec fn Game.has_kept_stride(self, before: Game, ms: Int) -> Bool {
+  before.stride.left() <= ms
+    or (@world.walker == before.world.walker and @stride.left() == before.stride.left() - ms)
+}
+
+// The rows that those ticks reach have become their rhymes, and no other place has changed.
+spec fn Game.has_swept_land(self, before: Game) -> Bool {
+  (not @is_in_same_sweep(before) or @world.swath == before.world.swath) and every spot: Spot {
+    @world.country.word_at(spot) == before.world.word_after(@ticks_since(before), spot)
+  }
+}
+
+// The companion has changed once at most, and only by a rope that the walker was known to risk.
+spec fn Game.has_swept_companion(self, before: Game, ms: Int) -> Bool {
+  was = before.world
+  if @has_met_rope_since(before) {
+    @world.companion == was.companion.rhyme(was.swath.rope)
+      and was.may_meet
+      and not was.has_passed
+      and was.tick + @ticks_since(before) >= first_sweeping_tick
+      and (was.swath.covers(was.walker) or before.stride.left() <= ms)
+      and (@world.has_passed or not @is_in_same_sweep(before))
+  } else if @world.has_passed or not @is_in_same_sweep(before) {
+    true
+  } else if was.has_passed {
+    false
+  } else {
+    // A walker who has only just stepped toward a wide rope has no time for a second step.
+    was.may_meet
+      or not @world.may_meet
+      or (not @world.swath.covers(@world.walker) and @stride.left() > notice_ms - ms)
+  }
+}
+
+spec fn Timer.left(self) -> Int { max(@length - @spent, 0) }
+
+pub proof fn frames_add_up(first: Game, second: Game, third: Game, ms: Int, more_ms: Int) {
+  require 0 <= ms and 0 <= more_ms and ms + more_ms <= notice_ms
+  require second.follows(first, ms) and third.follows(second, more_ms)
+  claim third.follows(first, ms + more_ms)
+
+  prove third.ticks_since(first) == second.ticks_since(first) + third.ticks_since(second)
+  prove third.ticks_since(first) <= 5
+  prove third.has_kept_time(first, ms + more_ms)
+  prove third.has_swept_land(first)
+  prove third.has_swept_companion(first, ms + more_ms)
+}
