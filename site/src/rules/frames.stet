@@ -74,6 +74,23 @@ spec fn Game.has_swept_companion(self, before: Game, ms: Int) -> Bool {
 
 spec fn Timer.left(self) -> Int { max(@length - @spent, 0) }
 
+// The run moves only for a rope that has come underfoot, and each such rope is judged once.
+pub spec fn Game.has_judged_fairly(self, before: Game, ms: Int) -> Bool {
+  if before.underfoot_ms is none and not @has_met_rope_since(before) {
+    @streak == before.streak
+      and @underfoot_ms is none
+      and @giggle.left() == max(before.giggle.left() - ms, 0)
+  } else if @underfoot_ms is some(waited) {
+    @streak == before.streak
+      and (before.underfoot_ms is none or before.underfoot_ms == some(waited - ms))
+      and (ms == 0 or not @flight.is_running())
+  } else if @giggle.is_running() {
+    @streak == 0 and not @flight.is_running() and @giggle.left() >= giggle_ms - ms
+  } else {
+    @streak == before.streak + 1 and before.flight.is_running()
+  }
+}
+
 pub proof fn frames_add_up(first: Game, second: Game, third: Game, ms: Int, more_ms: Int) {
   require 0 <= ms and 0 <= more_ms and ms + more_ms <= notice_ms
   require second.follows(first, ms) and third.follows(second, more_ms)
@@ -84,4 +101,16 @@ pub proof fn frames_add_up(first: Game, second: Game, third: Game, ms: Int, more
   prove third.has_kept_time(first, ms + more_ms)
   prove third.has_swept_land(first)
   prove third.has_swept_companion(first, ms + more_ms)
+}
+
+proof fn judgments_add_up(first: Game, second: Game, third: Game, ms: Int) {
+  require 0 <= ms < notice_ms and second.follows(first, ms) and third.follows(second, 1)
+  require second.has_judged_fairly(first, ms) and third.has_judged_fairly(second, 1)
+  require third.flight.left() <= second.flight.left() <= first.flight.left()
+  claim third.has_judged_fairly(first, ms + 1)
+
+  // There's no time for a second rope.
+  prove if first.underfoot_ms is not none or second.has_met_rope_since(first) {
+    not third.has_met_rope_since(second)
+  }
 }

@@ -54,6 +54,12 @@ pub type Game {
 }
   claim @streak >= 0
   claim 0 <= @since_tick_ms < 100
+  // One jump is judged long before the next rope comes, and never during a giggle.
+  claim if @underfoot_ms is some(ms) {
+    0 < ms < grace_ms
+      and not @giggle.is_running()
+      and (@world.has_passed or @world.tick * shortest_tick_ms + @head_start_ms() < ms)
+  }
 
 pub fn Game.new(take world: World, found: [Word]) -> Game {
   Game { came_from: world.walker, found: Set.of(found + [world.companion]), world }
@@ -90,14 +96,17 @@ pub fn Game.hop(edit self) -> Bool {
 // Lets a frame pass, while the walker takes the first of `ways` that's clear.
 pub fn Game.advance(edit self, ms: FrameMs, ways: [Way]) -> List<Event> {
   claim @follows(old self, ms)
+  claim @has_judged_fairly(old self, ms)
 
   var events = List<Event>()
   for spent in 0..ms {
     invariant @follows(old self, spent)
+    invariant @has_judged_fairly(old self, spent) and @flight.left() <= (old @flight).left()
 
     spec before = self
     @pass_millisecond(ways, edit events)
     proof frames_add_up(old self, before, self, spent, 1)
+    proof judgments_add_up(old self, before, self, spent)
   }
 
   events
@@ -105,6 +114,7 @@ pub fn Game.advance(edit self, ms: FrameMs, ways: [Way]) -> List<Event> {
 
 fn Game.pass_millisecond(edit self, ways: [Way], edit events: List<Event>) {
   claim @follows(old self, 1)
+  claim @has_judged_fairly(old self, 1) and @flight.left() <= (old @flight).left()
 
   @stride.spent += 1
   @flight.spent += 1
@@ -113,7 +123,6 @@ fn Game.pass_millisecond(edit self, ways: [Way], edit events: List<Event>) {
 
   if not @stride.is_running() { @walk(ways, edit events) }
   @keep_time(edit events)
-  if @underfoot_ms is not none { @judge_jump(edit events) }
 }
 
 fn Game.walk(edit self, ways: [Way], edit events: List<Event>) {
@@ -123,7 +132,7 @@ fn Game.walk(edit self, ways: [Way], edit events: List<Event>) {
     @came_from = start
     @stride = Timer { length: 140 + tick_ms(@streak) }
     events.push(:stepped)
-    @look_underfoot(edit events)
+    look_underfoot(@world, edit @found, edit events)
   } else {
     bump = Event.blocked(@world.country.word_at(start.beside(wanted)))
     if not events.has(bump) { events.push(bump) }
@@ -131,48 +140,52 @@ fn Game.walk(edit self, ways: [Way], edit events: List<Event>) {
 }
 
 fn Game.keep_time(edit self, edit events: List<Event>) {
+  proved require not @giggle.is_running()
+
   if @underfoot_ms is some(ms) { @underfoot_ms = ms + 1 }
   @since_tick_ms += 1
-  if @since_tick_ms < tick_ms(@streak) { return }
-  @since_tick_ms = 0
-
-  for spot in @world.swath.spots() {
-    if @world.is_due(spot) { events.push(:brushed(spot, @world.country.word_at(spot))) }
+  if @since_tick_ms >= tick_ms(@streak) {
+    @since_tick_ms = 0
+    report_brushes(@world, edit events)
+    if @world.turn_ropes() { @underfoot_ms = 1 }
+    events.push(:ticked(@world.tick))
+    look_underfoot(@world, edit @found, edit events)
   }
 
-  if @world.turn_ropes() { @underfoot_ms = 1 }
-  events.push(:ticked(@world.tick))
-  @look_underfoot(edit events)
+  if @underfoot_ms is some(ms) and (@flight.is_running() or ms == grace_ms) {
+    @underfoot_ms = none
+    @judge_jump(edit events)
+  }
 }
 
 fn Game.judge_jump(edit self, edit events: List<Event>) {
-  proved require @underfoot_ms is not none
+  proved require @underfoot_ms is none
   claim if (old @flight).is_running() { @streak == old @streak + 1 and @giggle == old @giggle }
-  claim if not (old @flight).is_running() and @underfoot_ms is none {
-    @streak == 0 and @giggle.is_running()
-  }
+  claim if not (old @flight).is_running() { @streak == 0 and @giggle.is_running() }
 
   // Tripping costs the streak, and nothing else.
   claim identical(@world, old @world) and identical(@found, old @found)
 
   if @flight.is_running() {
-    @underfoot_ms = none
     @streak += 1
     events.push(:cleared)
-  } else if @underfoot_ms is some(ms) and ms >= grace_ms {
-    @underfoot_ms = none
+  } else {
     @giggle = Timer { length: giggle_ms }
     @streak = 0
     events.push(:tripped)
   }
 }
 
-fn Game.look_underfoot(edit self, edit events: List<Event>) {
-  claim identical(self, Game { ..old self, found: @found })
+fn report_brushes(world: World, edit events: List<Event>) {
+  for spot in world.swath.spots() {
+    if world.is_due(spot) { events.push(:brushed(spot, world.country.word_at(spot))) }
+  }
+}
 
-  for word in [@world.country.word_at(@world.walker), @world.companion] {
-    if @found.has(word) { continue }
-    @found.add(word)
+fn look_underfoot(world: World, edit found: Set<Word>, edit events: List<Event>) {
+  for word in [world.country.word_at(world.walker), world.companion] {
+    if found.has(word) { continue }
+    found.add(word)
     events.push(:found(word))
   }
 }

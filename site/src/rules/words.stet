@@ -83,6 +83,8 @@ fn along_ring(word: Word, steps: Int) -> Word {
 
 // What this becomes when a rope brushes it.
 pub fn Word.rhyme(self, rope: Rope) -> Word {
+  claim result != self
+
   match rope {
     :onward => next_rhymes[Int(self)]
     :back => last_rhymes[Int(self)]
