@@ -6,6 +6,7 @@ part of game
 pub const notice_ms = 125
 
 const shortest_tick_ms = 25
+const longest_tick_ms = 100
 
 // This game is what `before` may have become in `ms`, which is no longer than notice_ms.
 pub spec fn Game.follows(self, before: Game, ms: Int) -> Bool {
@@ -89,6 +90,52 @@ pub spec fn Game.has_judged_fairly(self, before: Game, ms: Int) -> Bool {
   } else {
     @streak == before.streak + 1 and before.flight.is_running()
   }
+}
+
+// The walker has stayed put, or has just taken one step that was asked for.
+pub spec fn Game.has_walked(self, before: Game, ms: Int, ways: [Way]) -> Bool {
+  @world.walker == before.world.walker
+    or (@stride.left() > notice_ms - ms
+      and any way in ways { @world.walker.is_beside(before.world.walker, way) })
+}
+
+// The next tick has come or is `ms` nearer, and so is the next step.
+pub spec fn Game.has_moved_on(self, before: Game, ms: Int, ways: [Way]) -> Bool {
+  (@ticks_since(before) > 0 or @longest_lull() <= before.longest_lull() - ms)
+    and (@world.walker != before.world.walker or @is_nearer_a_step(before, ms, ways))
+}
+
+spec fn Game.is_nearer_a_step(self, before: Game, ms: Int, ways: [Way]) -> Bool {
+  every way in ways {
+    every ahead: Spot {
+      if ahead.is_beside(@world.walker, way) {
+        @longest_wait(ahead) <= before.longest_wait(ahead) - ms
+      }
+    }
+  }
+}
+
+// The next tick comes within this many milliseconds, even if the walker trips first.
+pub spec fn Game.longest_lull(self) -> Int {
+  claim 0 < result <= 1300
+
+  (if @underfoot_ms is none { @giggle.left() } else { giggle_ms })
+    + longest_tick_ms
+    - @since_tick_ms
+}
+
+// A walker who keeps trying for the spot `ahead` takes a step within this many milliseconds.
+pub spec fn Game.longest_wait(self, ahead: Spot) -> Int {
+  world = @world
+  if @stride.is_running() { return @stride.left() + 12_600 }
+  if world.can_enter(ahead) { return @giggle.left() + 1 }
+
+  // The onward rope will clear the way. Until it does, suppose that every rope trips the walker.
+  is_coming = world.swath.covers(ahead) and world.swath.tick_at(ahead) > world.tick
+  passes = if world.swath.rope == :back { 1 } else if is_coming { 0 } else { 2 }
+  ticks = (passes + 1) * ticks_in_pass - 1 - world.tick
+  trips = if world.has_passed { passes } else { passes + 1 }
+  @longest_lull() + (ticks - 1) * longest_tick_ms + trips * giggle_ms + 1
 }
 
 pub proof fn frames_add_up(first: Game, second: Game, third: Game, ms: Int, more_ms: Int) {

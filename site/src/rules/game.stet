@@ -2,7 +2,7 @@
 import ./spot { Spot, Way }
 import ./swath { aimed_tick, first_sweeping_tick, ticks_in_pass }
 import ./tempo { tick_ms }
-import ./words { Rope, Word }
+import ./words { Rope, Word, either_rope_clears_an_obstacle }
 import ./world { World }
 
 part frames
@@ -53,7 +53,8 @@ pub type Game {
   since_tick_ms: Int = 0,
 }
   claim @streak >= 0
-  claim 0 <= @since_tick_ms < 100
+  claim 0 <= @since_tick_ms < longest_tick_ms
+  claim @giggle.left() <= giggle_ms and @stride.left() <= 240
   // One jump is judged long before the next rope comes, and never during a giggle.
   claim if @underfoot_ms is some(ms) {
     0 < ms < grace_ms
@@ -97,11 +98,15 @@ pub fn Game.hop(edit self) -> Bool {
 pub fn Game.advance(edit self, ms: FrameMs, ways: [Way]) -> List<Event> {
   claim @follows(old self, ms)
   claim @has_judged_fairly(old self, ms)
+  claim @has_walked(old self, ms, ways)
+  claim @has_moved_on(old self, ms, ways)
 
   var events = List<Event>()
   for spent in 0..ms {
     invariant @follows(old self, spent)
     invariant @has_judged_fairly(old self, spent) and @flight.left() <= (old @flight).left()
+    invariant @has_walked(old self, spent, ways)
+    invariant @has_moved_on(old self, spent, ways)
 
     spec before = self
     @pass_millisecond(ways, edit events)
@@ -115,6 +120,13 @@ pub fn Game.advance(edit self, ms: FrameMs, ways: [Way]) -> List<Event> {
 fn Game.pass_millisecond(edit self, ways: [Way], edit events: List<Event>) {
   claim @follows(old self, 1)
   claim @has_judged_fairly(old self, 1) and @flight.left() <= (old @flight).left()
+  claim @has_walked(old self, 1, ways)
+  claim @has_moved_on(old self, 1, ways)
+
+  spec rope = @world.swath.rope
+  prove every word: Word { word.footing == :open or word.rhyme(rope).footing == :open } by {
+    either_rope_clears_an_obstacle(word, rope)
+  }
 
   @stride.spent += 1
   @flight.spent += 1

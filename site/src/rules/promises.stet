@@ -80,6 +80,26 @@ pub fn walk_through_a_sweep(edit world: World, steps: Map<Int, Way>) {
   }
 }
 
+// Hold any one direction, and you take a step that way within 13 seconds of play, however you hop
+// or trip, and however the frames fall.
+pub fn hold_a_course(edit game: Game, way: Way, moves: [Move]) {
+  proved require every move in moves { move.ways == [way] }
+  claim if moves.sum(move => move.ms) >= 13_000 {
+    game.world.walker.is_beside(old game.world.walker, way)
+  }
+
+  start = game.world.walker
+  ahead = start.beside(way)
+  for done, move in moves {
+    invariant game.world.walker == start
+    invariant 0 < game.longest_wait(ahead) <= 13_000 - moves[..done].sum(each_move => each_move.ms)
+
+    if move.hops { _ = game.hop() }
+    _ = game.advance(move.ms, move.ways)
+    if game.world.walker != start { return }
+  }
+}
+
 // Nobody is stranded. Pick any way and stand still, and it's clear when one of the next three
 // passes begins.
 pub fn wait_for_a_way(edit world: World, way: Way) {

@@ -16,6 +16,11 @@ pub table Way | dx: Int | dy: Int {
 
 pub fn Spot.beside(self, way: Way) -> Spot { Spot { x: @x + way.dx, y: @y + way.dy } }
 
+// Whether this is one step that way from `other`. Unlike `beside`, it's safe at the country's edge.
+pub spec fn Spot.is_beside(self, other: Spot, way: Way) -> Bool {
+  @x == other.x + way.dx and @y == other.y + way.dy
+}
+
 pub fn Spot.paces_to(self, other: Spot) -> Int { (@x - other.x).abs() + (@y - other.y).abs() }
 
 // A number below `limit` that looks random, but is always the same for this spot and salt.

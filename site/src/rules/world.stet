@@ -69,9 +69,11 @@ table can_cross(footing: Footing, companion: Word) -> Bool {
   _      | _     => false
 }
 
-pub fn World.is_clear(self, way: Way) -> Bool {
-  can_cross(@country.word_at(@walker.beside(way)).footing, @companion)
+pub fn World.can_enter(self, spot: Spot) -> Bool {
+  can_cross(@country.word_at(spot).footing, @companion)
 }
+
+pub fn World.is_clear(self, way: Way) -> Bool { @can_enter(@walker.beside(way)) }
 
 // Returns false if the way is blocked.
 pub fn World.step(edit self, way: Way) -> Bool {
