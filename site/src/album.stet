@@ -1,8 +1,8 @@
 // What this browser keeps between visits.
 import storage
 import ./rules/game { Event, Game }
-import ./rules/keepsake { Journey, journey_of, restore, square_digits, square_key, square_of }
-import ./rules/spot { Spot, home }
+import ./rules/keepsake { Journey, journey_of, restore, square_digits, square_key, squares_touched }
+import ./rules/spot { home }
 
 // Whether another tab has saved since this one last loaded.
 pub var is_stale = false
@@ -22,11 +22,7 @@ pub fn load() -> Game {
 pub fn keep(game: Game, events: [Event]) {
   if events.all(event => event is :ticked(_) | :blocked(_)) { return }
 
-  var touched = Set<Spot>()
-  for event in events {
-    if event is :brushed(spot, _) { touched.add(square_of(spot)) }
-  }
-
+  touched = squares_touched(events)
   for corner in touched {
     @squares.set(square_key(corner), square_digits(game.world.country, corner))
   }

@@ -1,12 +1,16 @@
 // Boat, Goat, Coat: a wax-print country, swept by two skipping ropes that make things rhyme.
 import widgets/dialog
 import widgets/toasts
+import ./album
 import ./book { SampleBook }
 import ./border { Border }
 import ./panels { Dashboard, Welcome }
 import ./rules/steering { way_for_key }
 import ./session
 import ./stage { Stage }
+
+// The country is forgotten only after the player has agreed to it.
+claim before album.forget() { dialog.confirm returned true }
 
 view Page() {
   <main class="cloth light" on.keydown={key_down(event)} on.keyup={key_up(event)}>

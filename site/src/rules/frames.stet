@@ -99,6 +99,14 @@ pub spec fn Game.has_walked(self, before: Game, ms: Int, ways: [Way]) -> Bool {
       and any way in ways { @world.walker.is_beside(before.world.walker, way) })
 }
 
+// Each place that has changed is among the events, which is how it comes to be saved.
+pub spec fn Game.has_reported(self, before: Game, events: [Event]) -> Bool {
+  every spot: Spot {
+    was = before.world.country.word_at(spot)
+    @world.country.word_at(spot) == was or events.has(:brushed(spot, was))
+  }
+}
+
 // The next tick has come or is `ms` nearer, and so is the next step.
 pub spec fn Game.has_moved_on(self, before: Game, ms: Int, ways: [Way]) -> Bool {
   (@ticks_since(before) > 0 or @longest_lull() <= before.longest_lull() - ms)

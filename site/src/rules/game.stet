@@ -100,6 +100,7 @@ pub fn Game.advance(edit self, ms: FrameMs, ways: [Way]) -> List<Event> {
   claim @has_judged_fairly(old self, ms)
   claim @has_walked(old self, ms, ways)
   claim @has_moved_on(old self, ms, ways)
+  claim @has_reported(old self, result)
 
   var events = List<Event>()
   for spent in 0..ms {
@@ -107,6 +108,7 @@ pub fn Game.advance(edit self, ms: FrameMs, ways: [Way]) -> List<Event> {
     invariant @has_judged_fairly(old self, spent) and @flight.left() <= (old @flight).left()
     invariant @has_walked(old self, spent, ways)
     invariant @has_moved_on(old self, spent, ways)
+    invariant @has_reported(old self, events)
 
     spec before = self
     @pass_millisecond(ways, edit events)
@@ -122,6 +124,8 @@ fn Game.pass_millisecond(edit self, ways: [Way], edit events: List<Event>) {
   claim @has_judged_fairly(old self, 1) and @flight.left() <= (old @flight).left()
   claim @has_walked(old self, 1, ways)
   claim @has_moved_on(old self, 1, ways)
+  claim @has_reported(old self, events)
+  claim every event in old events { events.has(event) }
 
   spec rope = @world.swath.rope
   prove every word: Word { word.footing == :open or word.rhyme(rope).footing == :open } by {
@@ -189,12 +193,17 @@ fn Game.judge_jump(edit self, edit events: List<Event>) {
 }
 
 fn report_brushes(world: World, edit events: List<Event>) {
+  claim every spot: Spot { if world.is_due(spot) { events.has(:brushed(spot, world.country.word_at(spot))) } }
+  claim every event in old events { events.has(event) }
+
   for spot in world.swath.spots() {
     if world.is_due(spot) { events.push(:brushed(spot, world.country.word_at(spot))) }
   }
 }
 
 fn look_underfoot(world: World, edit found: Set<Word>, edit events: List<Event>) {
+  claim every event in old events { events.has(event) }
+
   for word in [world.country.word_at(world.walker), world.companion] {
     if found.has(word) { continue }
     found.add(word)

@@ -3,7 +3,7 @@
 import json { Json }
 import ./atlas { first_word }
 import ./country { Country }
-import ./game { Game }
+import ./game { Event, Game }
 import ./spot { Spot, home }
 import ./words { Word }
 import ./world { World }
@@ -33,6 +33,20 @@ pub fn journey_of(game: Game, best_streak: Int) -> Journey {
 // A square is known by its northwest corner.
 pub fn square_of(spot: Spot) -> Spot {
   Spot { x: spot.x - spot.x.floor_mod(square_paces), y: spot.y - spot.y.floor_mod(square_paces) }
+}
+
+// The squares that have to be saved after these events.
+pub fn squares_touched(events: [Event]) -> Set<Spot> {
+  claim every event in events {
+    if event is :brushed(spot, _) { result.has(square_of(spot)) }
+  }
+
+  var touched = Set<Spot>()
+  for event in events {
+    if event is :brushed(spot, _) { touched.add(square_of(spot)) }
+  }
+
+  touched
 }
 
 pub fn square_key(corner: Spot) -> Text { "{corner.x},{corner.y}" }

@@ -1,3 +1,4 @@
+import ./spot { Way }
 import ./words { Rope }
 
 test "every place is read back as it was saved" (brushes: List<(i8, i8, Rope)>) {
@@ -14,6 +15,34 @@ test "every place is read back as it was saved" (brushes: List<(i8, i8, Rope)>) 
       expect restored.word_at(Spot { x, y }) == country.word_at(Spot { x, y })
     }
   }
+}
+
+type Legs = List<Way> where 1 <= it.size <= 8
+
+test "saving the squares that each frame touches keeps the whole country, anywhere" (
+  x: i32,
+  y: i32,
+  legs: Legs,
+) {
+  start = Spot { x: x / 2, y: y / 2 }
+  var game = Game(World(Country(), start, :boat), []), squares = Map<Text, Text>()
+  var swept = Set<Spot>()
+  for way in legs {
+    for _ in 0..27 {
+      for spot in game.world.swath.spots() { swept.add(spot) }
+      for corner in squares_touched(game.advance(100, [way])) {
+        squares[square_key(corner)] = square_digits(game.world.country, corner)
+      }
+    }
+  }
+
+  restored = restore(journey_of(game, 0), squares)
+  for spot in swept {
+    expect restored.world.country.word_at(spot) == game.world.country.word_at(spot)
+  }
+
+  expect restored.world.walker == game.world.walker and restored.found == game.found
+  expect restored.world.companion == game.world.companion
 }
 
 test "a journey is read back as it was saved" {
