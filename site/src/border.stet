@@ -3,7 +3,6 @@ import browser
 import ./art/motifs { motif }
 import ./art/stamps { print_square }
 import ./rules/hems { Hem, lines_on }
-import ./rules/verse { line_for }
 import ./rules/words { Word }
 import ./session
 
@@ -28,19 +27,19 @@ pub view Border() {
 }
 
 view Lines(hem: Hem) {
-  live words = lines_on(hem, @verse, @is_wide)
+  live lines = lines_on(hem, @verse, @rope, @is_wide)
 
   <ul
     class="hem {hem.name} {@rope.name}"
-    class.crowded={@words.size > 4}
-    style.--lines={@words.size}
+    class.crowded={@lines.size > 4}
+    style.--lines={@lines.size}
     aria-label="The chant, on the {hem.name} border"
   >
-    for i, word in @words key line_for(word, @rope) {
+    for i, line in @lines key line.text {
       <li class.sung={hem == :top and i == @sung_line}>
-        <Emblem word={word}/>
-        {line_for(word, @rope)}
-        <Emblem word={word.rhyme(@rope)}/>
+        <Emblem word={line.was}/>
+        {line.text}
+        <Emblem word={line.now}/>
       </li>
     }
   </ul>

@@ -1,5 +1,9 @@
 import test_tabs { css, wait }
 import ./helpers { open_game, start_game }
+import ./rules/spot { Spot, Way }
+import ./rules/words { Word }
+import ./rules/world { World }
+import ./twin { Twin }
 
 with test_tabs
 
@@ -19,6 +23,37 @@ test "the second rope's chant goes backward" {
   wait(4600ms)
   lines = tab.texts(css(".hem.back li"))
   expect lines[0] == "goat to boat" and lines.has("snake to lake") and lines.has("flower to shower")
+}
+
+test "through a whole figure of wandering, each change is on the border a frame before it lands" {
+  set_time_limit(400s)
+  var twin = Twin(), changes = Set<Text>(), frames = 0
+  while twin.game.world.swing != :wide_west or twin.game.world.tick < 28 {
+    lines = twin.tab.texts(css(".hem li"))
+    before = copy twin.game.world
+    twin.play_frame([Way.south, :east, :east, :north, :east][frames / 9 % 5])
+    frames += 1
+    for change in changes_between(before, twin.game.world) {
+      expect lines.has(change)
+      changes.add(change)
+    }
+  }
+
+  expect changes.size >= 30
+  twin.expect_same_world()
+}
+
+// This compares the two worlds, and takes nothing from the chant.
+fn changes_between(before: World, after: World) -> Set<Text> {
+  var pairs: List<(Word, Word)> = [(before.companion, after.companion)]
+  for dy in -8..=8 {
+    for dx in -16..=16 {
+      spot = Spot { x: before.walker.x + dx, y: before.walker.y + dy }
+      pairs.push((before.country.word_at(spot), after.country.word_at(spot)))
+    }
+  }
+
+  Set.of(pairs.filter(((was, now)) => was != now).map(((was, now)) => "{was.name} to {now.name}"))
 }
 
 test "a long verse fits the border, and the labels keep clear of each other" {

@@ -7,29 +7,34 @@ import ./helpers { start_game, text_of }
 import ./rules/country { Country }
 import ./rules/game { Game }
 import ./rules/spot { Spot, Way, home }
+import ./rules/steering { Steering }
 import ./rules/world { World }
 import ./scene/lens { Lens, middle_of }
 import ./scene/walker
 
-pub data Twin { tab: BrowserTab, game: Game }
+pub data Twin { tab: BrowserTab, game: Game, steering: Steering = Steering() }
 
 pub fn Twin.new() -> Twin {
   Twin { tab: start_game(), game: Game(World(Country(), home, :boat), []) }
 }
 
-// One frame of both games, with a hop if a rope is near.
-pub fn Twin.play_frame(edit self, ways: [Way] = []) {
+// One frame of both games, with a tap of the key for `way`, and a hop if a rope is near.
+pub fn Twin.play_frame(edit self, way: Way? = none) {
+  if way is some(tapped) {
+    @tab.press(["up", "right", "down", "left"][Int(tapped)])
+    @steering.press(tapped)
+    @steering.release(tapped)
+  }
+
   if (@game.ms_to_rope() else 1000) <= 200 and @game.hop() { @tab.press("space") }
   wait(100ms)
-  _ = @game.advance(100, ways)
+  events = @game.advance(100, @steering.ways_from(@game.world.walker))
+  if events.any(event => event is :stepped | :blocked(_)) { @steering.forget_tap() }
 }
 
 pub fn Twin.walk(edit self, way: Way, paces: Int) {
   start = @game.world.walker
-  key = ["up", "right", "down", "left"][Int(way)]
-  @tab.key_down(key)
-  while @game.world.walker.paces_to(start) < paces { @play_frame([way]) }
-  @tab.key_up(key)
+  while @game.world.walker.paces_to(start) < paces { @play_frame(way) }
 }
 
 // The twin keeps its country in memory, and only starts the chant again.

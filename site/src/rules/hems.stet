@@ -1,5 +1,6 @@
 // Shares a verse out among the four sides of the border.
-import ./words { Word }
+import ./verse { Line, line_for }
+import ./words { Rope, Word }
 
 pub type Hem = top | bottom | left | right
 
@@ -11,16 +12,21 @@ table hem_for(line: Int, is_wide: Bool) -> Hem {
   _     | false => [Hem.left, Hem.right][line % 2]
 }
 
-pub fn lines_on(hem: Hem, verse: [Word], is_wide: Bool) -> List<Word> {
-  var lines = List<Word>()
+pub fn lines_on(hem: Hem, verse: [Word], rope: Rope, is_wide: Bool) -> List<Line> {
+  claim every line in result { verse.has(line.was) and line.now == line.was.rhyme(rope) }
+  claim every i in 0..verse.size {
+    if hem_for(i, is_wide) == hem { any line in result { line.was == verse[i] } }
+  }
+
+  var lines = List<Line>()
   for i, word in verse {
-    if hem_for(i, is_wide) == hem { lines.push(word) }
+    if hem_for(i, is_wide) == hem { lines.push(line_for(word, rope)) }
   }
 
   lines
 }
 
 test "however long a verse is, each line is on the border once" (verse: List<Word>, is_wide: Bool) {
-  shown = Hem.all.flat_map(hem => lines_on(hem, verse, is_wide))
+  shown = Hem.all.flat_map(hem => lines_on(hem, verse, :onward, is_wide)).map(line => line.was)
   expect shown.sorted_by(word => Int(word)) == verse.sorted_by(word => Int(word))
 }

@@ -1,9 +1,11 @@
 // The brief's promises, as claims about any world at all. The page never calls these functions.
 // They act out what a walker would see, so that the prover can check it.
 import ./game { FrameMs, Game, frames_add_up, notice_ms }
+import ./hems { lines_on }
 import ./spot { Spot, Way }
 import ./swath { aimed_tick, first_sweeping_tick, ticks_in_pass }
-import ./words { Word, either_rope_clears_an_obstacle, every_rhyme_is_true }
+import ./verse { Line }
+import ./words { Rope, Word, either_rope_clears_an_obstacle, every_rhyme_is_true }
 import ./world { World }
 
 // Every change is a true rhyme, and was in the chant before it landed.
@@ -45,6 +47,28 @@ pub fn play_for_a_moment(edit game: Game, moves: [Move]) {
     proof frames_add_up(old game, before, game, spent, move.ms)
     spent += move.ms
   }
+}
+
+// The text that the border is given says just what each of those things becomes.
+pub fn read_the_border(edit game: Game, moves: [Move], is_wide: Bool) -> List<Line> {
+  spec start = old game.world
+  claim every spot: Spot { was_written(start.country.word_at(spot), game.world.country.word_at(spot), result) }
+  claim was_written(start.companion, game.world.companion, result)
+
+  lines = whole_border(game.world.verse, game.world.swath.rope, is_wide)
+  play_for_a_moment(edit game, moves)
+  lines
+}
+
+fn whole_border(verse: [Word], rope: Rope, is_wide: Bool) -> List<Line> {
+  claim every word in verse { was_written(word, word.rhyme(rope), result) }
+
+  lines_on(:top, verse, rope, is_wide) + lines_on(:bottom, verse, rope, is_wide)
+    + lines_on(:left, verse, rope, is_wide) + lines_on(:right, verse, rope, is_wide)
+}
+
+spec fn was_written(was: Word, now: Word, lines: [Line]) -> Bool {
+  now == was or any line in lines { line.was == was and line.now == now }
 }
 
 spec fn was_chanted(was: Word, now: Word, start: World) -> Bool {

@@ -44,8 +44,16 @@ pub fn in_order_of(earlier: [Word], verse: [Word]) -> List<Word> {
   verse.sorted_by(word => earlier.find(word) else earlier.size)
 }
 
-pub fn line_for(word: Word, rope: Rope) -> Text { "{word.name} to {word.rhyme(rope).name}" }
+pub type Line { pub readonly was: Word, pub readonly now: Word, pub readonly text: Text }
+  claim @text == "{@was.name} to {@now.name}"
 
-expect line_for(:boat, :onward) == "boat to goat"
-expect line_for(:boat, :back) == "boat to coat"
+pub fn line_for(word: Word, rope: Rope) -> Line {
+  claim result.was == word and result.now == word.rhyme(rope)
+
+  now = word.rhyme(rope)
+  Line { was: word, now, text: "{word.name} to {now.name}" }
+}
+
+expect line_for(:boat, :onward).text == "boat to goat"
+expect line_for(:boat, :back).text == "boat to coat"
 expect in_order_of([:cat, :hat, :mat], [:bat, :mat, :cat]) == [:cat, :mat, :bat]
