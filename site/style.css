@@ -205,15 +205,21 @@
   .welcome { top: auto; bottom: 8px; }
 }
 
-/* The chant. Its letters shrink as a verse grows, so that every line always fits. */
+/* The chant. Its letters shrink as a verse grows, but only to 10px. After that the lines wrap, and
+   a hem grows in over the edge of the picture. */
 .hem {
   --dye: var(--gold);
   --stripe: var(--madder);
   --room: 100vw;
   --largest: calc(var(--selvedge) * 0.5);
+  --fitted: min(var(--largest), var(--room) / (var(--lines) * 9.4 + 7));
+  --thickness: var(--selvedge);
   display: flex;
-  align-items: center;
-  justify-content: space-evenly;
+  flex-wrap: wrap;
+  place-content: center space-evenly;
+  min-block-size: var(--thickness);
+  block-size: max-content;
+  pointer-events: none;
   margin: 0;
   padding: 0;
   list-style: none;
@@ -221,39 +227,59 @@
     radial-gradient(circle closest-side, var(--dye) 22%, var(--night) 26% 42%, var(--stripe) 46% 66%, transparent 70%)
     center / var(--selvedge) var(--selvedge) repeat-x;
   color: var(--dye);
-  font-size: min(var(--largest), var(--room) / (var(--lines) * 9.4 + 7));
+  font-size: max(10px, var(--fitted));
   font-weight: 800;
   line-height: 1;
   white-space: nowrap;
 }
 
 .hem.back { --dye: var(--cream); --stripe: var(--cobalt); }
-.hem.top { grid-area: top; --largest: calc(var(--hem) * 0.44); padding-bottom: 3px; }
-.hem.bottom { grid-area: bottom; --largest: calc(var(--hem) * 0.33); }
-.hem.left { grid-area: left; rotate: 180deg; }
-.hem.right { grid-area: right; }
+.hem.right { grid-area: right; justify-self: end; writing-mode: vertical-rl; }
+.hem.left { grid-area: left; justify-self: start; writing-mode: vertical-lr; flex-direction: row-reverse; }
+.hem.left li { rotate: 180deg; }
+
+.hem.top {
+  --thickness: var(--hem);
+  --largest: calc(var(--hem) * 0.44);
+  grid-area: top;
+  padding-bottom: 3px;
+}
+
+.hem.bottom {
+  --thickness: calc(var(--hem) * 0.75);
+  --largest: calc(var(--hem) * 0.33);
+  grid-area: bottom;
+  align-self: end;
+}
 
 .hem.left,
 .hem.right {
   --room: calc(100dvh - 2 * var(--hem));
+  padding-block-end: 3px;
   background-repeat: repeat-y;
-  writing-mode: vertical-rl;
 }
 
 .hem li {
   display: flex;
   align-items: center;
   gap: 0.35em;
-  block-size: 80%;
+  z-index: 1;
+  block-size: 1.75em;
   margin: 0;
-  padding-inline: 0.5em;
+  padding-inline: min(0.5em, 1em - 6px);
   border-radius: 1em;
   background: var(--night);
   box-shadow: inset 0 0 0 1.5px var(--stripe);
 }
 
+/* At the smallest size there's little room round the letters, so that two rows fit. */
+.hem.crowded li {
+  block-size: min(1.75em, 11px + 4 * (1em - 10px));
+  box-shadow: inset 0 0 0 min(1.5px, 1em - 10px) var(--stripe);
+}
+
 .hem:is(.left, .right) li {
-  margin-block-end: 3px;
+  block-size: min(1.45em, 11px + 4 * (1em - 10px));
   box-shadow: none;
 }
 

@@ -38,7 +38,7 @@ view Lines(hem: Hem) {
     for i, line in @lines key line.text {
       <li class.sung={hem == :top and i == @sung_line}>
         <Emblem word={line.was}/>
-        {line.text}
+        <span>{line.text}</span>
         <Emblem word={line.now}/>
       </li>
     }

@@ -1,6 +1,10 @@
-import test_tabs { css, wait }
+import json
+import test_tabs { BrowserTab, css, wait }
 import ./helpers { open_game, start_game }
+import ./rules/country { Country }
+import ./rules/keepsake { Journey, square_digits, square_key, square_of }
 import ./rules/spot { Spot, Way }
+import ./rules/swath { Swing }
 import ./rules/words { Word }
 import ./rules/world { World }
 import ./twin { Twin }
@@ -67,13 +71,49 @@ test "a long verse fits the border, and the labels keep clear of each other" {
 
   tab.reload()
   tab.click("Jump in")
+  expect_legible(tab, 19)
+}
 
+// The second place has the longest verse within 20,000 paces south and east of home.
+test "the longest verses can still be read" {
+  set_time_limit(120s)
+  (walker, line_count) = each((Spot { x: -52, y: 46 }, 33), (Spot { x: 19_614, y: 19_884 }, 38))
+  tab = open_game()
+  country = scrambled_round(walker)
+  for corner in Set.of(Swing.first.aim_at(walker).spots().map(square_of)) {
+    tab.store_file("country/{square_key(corner)}", "\"{square_digits(country, corner)}\"".bytes)
+  }
+
+  tab.store(:local, "journey", json.encode(Journey { x: walker.x, y: walker.y }))
+  tab.reload()
+  tab.click("Jump in")
+  expect_legible(tab, line_count)
+}
+
+// Puts as many different words under the first rope as will go.
+fn scrambled_round(walker: Spot) -> Country {
+  var country = Country(), used = Set.of([Word.boat])
+  for spot in Swing.first.aim_at(walker).spots() {
+    for _ in 0..3 {
+      if used.has(country.word_at(spot)) { country.brush(spot, :onward) }
+    }
+
+    used.add(country.word_at(spot))
+  }
+
+  country
+}
+
+// Each line's letters are at least 10 pixels high, and are on the screen with nothing over them.
+fn expect_legible(tab: BrowserTab, line_count: Int) {
   for (width, height) in [(360, 700), (800, 360), (1280, 800)] {
     tab.resize(width, height)
     wait(100ms)
-    lines = tab.bounding_boxes(css(".hem li"))
-    expect lines.size == 19
-    boxes = lines + tab.bounding_boxes(css(".tally, .situation, .tools, .hop"))
+    letters = tab.bounding_boxes(css(".hem li span"))
+    expect letters.size == line_count
+    for box in letters { expect min(box.width, box.height) >= 10.0 }
+
+    boxes = tab.bounding_boxes(css(".hem li, .tally, .situation, .tools, .hop"))
     for i, box in boxes {
       expect box.x >= 0.0 and box.x + box.width <= F64(width)
       expect box.y >= 0.0 and box.y + box.height <= F64(height)
