@@ -44,7 +44,11 @@ task retry_failed_saves {
   loop {
     await sleep(1s)
     retry_squares()
-    if @journey.has_failed { @journey.set(@journey.value) }
+
+    // Unlike `set`, this never replaces what another tab has saved meanwhile.
+    if @journey.has_failed {
+      @journey.change(_ => {})
+    }
   }
 }
 

@@ -123,3 +123,19 @@ test "a paused game is saved once there's room, and doesn't nag until then" {
   lines = tab.texts(css(".hem li"))
   expect lines.has("bees to seas") and lines.has("snake to cake") and not lines.has("trees to bees")
 }
+
+test "a tab that couldn't save doesn't undo what another has saved since" {
+  set_time_limit(120s)
+  first = start_game()
+  first.set_storage_full(true)
+  first.press("left")
+  wait(100ms)
+  first.press("escape")
+  second = start_game()
+  first.set_storage_full(false)
+  second.press("down")
+  wait(1500ms)
+  second.reload()
+  second.click("Jump in")
+  expect second.is_visible("1 south of home")
+}
