@@ -193,7 +193,10 @@ fn Game.judge_jump(edit self, edit events: List<Event>) {
 }
 
 fn report_brushes(world: World, edit events: List<Event>) {
-  claim every spot: Spot { if world.is_due(spot) { events.has(:brushed(spot, world.country.word_at(spot))) } }
+  claim every spot: Spot {
+    if world.is_due(spot) { events.has(:brushed(spot, world.country.word_at(spot))) }
+  }
+
   claim every event in old events { events.has(event) }
 
   for spot in world.swath.spots() {

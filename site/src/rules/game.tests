@@ -97,3 +97,20 @@ test "the cue counts down to the very moment that the rope comes, at any pace" {
   game.wait(1)
   expect game.world.companion != companion
 }
+
+// The rope reaches the walker's row on tick 27, and a tick lasts 25 ms.
+test "someone who runs at a wide rope at full speed has their boat's line from the first step" {
+  (sets_off_at, chanted_ms) = each((12, 374), (20, 174))
+  var game = Game(World(Country(), Spot { x: 5, y: -12 }, :boat), [])
+  for _ in 0..15 { game.clear_next_rope() }
+  while game.world.swing != :wide_east or game.world.tick < sets_off_at { game.wait(1) }
+  companion = game.world.companion
+  expect not game.world.verse.has(companion)
+  for _ in 0..chanted_ms {
+    _ = game.advance(1, [:east])
+    expect game.world.companion == companion and game.world.verse.has(companion)
+  }
+
+  _ = game.advance(1, [:east])
+  expect game.world.companion != companion
+}
