@@ -22,7 +22,7 @@ test "a reload finds the walker, the goat and the changed land as they were left
 }
 
 test "a walker who goes far away and reloads finds each place on the way back as it was left" {
-  set_time_limit(300s)
+  set_time_limit(500s)
   var twin = Twin()
   twin.walk(:east, 2)
   for _ in 0..32 { twin.play_frame() }

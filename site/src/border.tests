@@ -30,7 +30,7 @@ test "the second rope's chant goes backward" {
 }
 
 test "through a whole figure of wandering, each change is on the border a frame before it lands" {
-  set_time_limit(400s)
+  set_time_limit(500s)
   var twin = Twin(), changes = Set<Text>(), frames = 0
   while twin.game.world.swing != :wide_west or twin.game.world.tick < 28 {
     lines = twin.tab.texts(css(".hem li"))

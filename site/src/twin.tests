@@ -20,7 +20,8 @@ pub fn Twin.new() -> Twin {
 
 // One frame of both games, with a tap of the key for `way`, and a hop if a rope is near.
 pub fn Twin.play_frame(edit self, way: Way? = none) {
-  if way is some(tapped) {
+  // Each tap is slow, so there's none unless the walker could step in this frame.
+  if way is some(tapped) and @game.stride.length - @game.stride.spent <= 100 {
     @tab.press(["up", "right", "down", "left"][Int(tapped)])
     @steering.press(tapped)
     @steering.release(tapped)

@@ -52,7 +52,10 @@ pub fn play_for_a_moment(edit game: Game, moves: [Move]) {
 // The text that the border is given says just what each of those things becomes.
 pub fn read_the_border(edit game: Game, moves: [Move], is_wide: Bool) -> List<Line> {
   spec start = old game.world
-  claim every spot: Spot { was_written(start.country.word_at(spot), game.world.country.word_at(spot), result) }
+  claim every spot: Spot {
+    was_written(start.country.word_at(spot), game.world.country.word_at(spot), result)
+  }
+
   claim was_written(start.companion, game.world.companion, result)
 
   lines = whole_border(game.world.verse, game.world.swath.rope, is_wide)
@@ -63,8 +66,10 @@ pub fn read_the_border(edit game: Game, moves: [Move], is_wide: Bool) -> List<Li
 fn whole_border(verse: [Word], rope: Rope, is_wide: Bool) -> List<Line> {
   claim every word in verse { was_written(word, word.rhyme(rope), result) }
 
-  lines_on(:top, verse, rope, is_wide) + lines_on(:bottom, verse, rope, is_wide)
-    + lines_on(:left, verse, rope, is_wide) + lines_on(:right, verse, rope, is_wide)
+  lines_on(:top, verse, rope, is_wide)
+    + lines_on(:bottom, verse, rope, is_wide)
+    + lines_on(:left, verse, rope, is_wide)
+    + lines_on(:right, verse, rope, is_wide)
 }
 
 spec fn was_written(was: Word, now: Word, lines: [Line]) -> Bool {
