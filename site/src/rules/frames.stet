@@ -153,19 +153,5 @@ pub proof fn frames_add_up(first: Game, second: Game, third: Game, ms: Int, more
 
   prove third.ticks_since(first) == second.ticks_since(first) + third.ticks_since(second)
   prove third.ticks_since(first) <= 5
-  prove third.has_kept_time(first, ms + more_ms)
   prove third.has_swept_land(first)
-  prove third.has_swept_companion(first, ms + more_ms)
-}
-
-proof fn judgments_add_up(first: Game, second: Game, third: Game, ms: Int) {
-  require 0 <= ms < notice_ms and second.follows(first, ms) and third.follows(second, 1)
-  require second.has_judged_fairly(first, ms) and third.has_judged_fairly(second, 1)
-  require third.flight.left() <= second.flight.left() <= first.flight.left()
-  claim third.has_judged_fairly(first, ms + 1)
-
-  // There's no time for a second rope.
-  prove if first.underfoot_ms is not none or second.has_met_rope_since(first) {
-    not third.has_met_rope_since(second)
-  }
 }

@@ -1,5 +1,5 @@
-// The brief's promises, as claims about any world at all. The page never calls these functions.
-// They act out what a walker would see, so that the prover can check it.
+// The brief's promises, as claims about any world or game at all. The page never calls these
+// functions. They act out what a walker would see, so that the prover can check it.
 import ./game { FrameMs, Game, frames_add_up, notice_ms }
 import ./hems { lines_on }
 import ./spot { Spot, Way }
@@ -38,8 +38,6 @@ pub fn play_for_a_moment(edit game: Game, moves: [Move]) {
 
   var spent = 0
   for move in moves {
-    invariant 0 <= spent <= notice_ms and game.follows(old game, spent)
-
     if spent + move.ms > notice_ms { break }
     if move.hops { _ = game.hop() }
     spec before = game

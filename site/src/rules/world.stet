@@ -185,6 +185,7 @@ fn sweep_row(edit country: Country, swath: Swath, tick: Tick) {
 
   spots = swath.spots()
   for brushed in spots {
+    // Each spot in the row is brushed once, when its turn comes.
     invariant every spot: Spot {
       was = (old country).word_at(spot)
       is_done = swath.covers(spot) and swath.tick_at(spot) == tick and not _rest.has(spot)
