@@ -139,3 +139,15 @@ test "a tab that couldn't save doesn't undo what another has saved since" {
   second.click("Jump in")
   expect second.is_visible("1 south of home")
 }
+
+test "a phone can still hop while storage is full" {
+  set_time_limit(120s)
+  tab = start_game()
+  tab.resize(360, 700)
+  tab.set_storage_full(true)
+  wait(2500ms)
+  expect tab.has_text(css("body"), failure_notice)
+  tab.finger_down("Hop", 43, 60)
+  wait(400ms)
+  expect text_of(tab, ".tally") == "1 clean jump strolling · best 1"
+}
