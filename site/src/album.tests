@@ -151,3 +151,22 @@ test "a phone can still hop while storage is full" {
   wait(400ms)
   expect text_of(tab, ".tally") == "1 clean jump strolling · best 1"
 }
+
+test "the notice of a failed save covers no button, label or line, and goes once all is saved" {
+  set_time_limit(120s)
+  tab = clear_first_rope_with_storage_full()
+  for is_paused in [false, true] {
+    if is_paused { tab.press("escape") }
+    for (width, height) in [(360, 700), (800, 360), (1280, 800)] {
+      tab.resize(width, height)
+      wait(100ms)
+      notice = tab.bounding_box(css("[role=alert]", showing: failure_notice))
+      others = tab.bounding_boxes(css(".field button, .hem li, .tally, .situation"))
+      expect not others.any(other => other.overlaps(notice))
+    }
+  }
+
+  tab.set_storage_full(false)
+  wait(1100ms)
+  expect not tab.has_text(css("body"), failure_notice)
+}
