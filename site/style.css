@@ -137,6 +137,25 @@
   pointer-events: none;
 }
 
+.warning {
+  margin: 0;
+  padding: 0.2em 0.8em;
+  border-radius: 12px;
+  background: var(--madder);
+  color: var(--cream);
+  font-size: 0.75rem;
+  text-align: center;
+}
+
+/* In play it hangs in the sky, below the tally. */
+.field > .warning {
+  position: absolute;
+  inset: 5.2rem 12px auto;
+  width: fit-content;
+  margin-inline: auto;
+  pointer-events: none;
+}
+
 .label small {
   color: inherit;
   font-size: 0.85em;

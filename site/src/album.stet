@@ -7,8 +7,20 @@ import ./rules/spot { home }
 // Whether another tab has saved since this one last loaded.
 pub var is_stale = false
 
-live journey = storage.slot("journey", Journey {}, on.outside_change: @is_stale = true)
-live squares = storage.records<Text>("country", on.outside_change: @is_stale = true)
+// Stet's own notice of a failed save would cover the Hop button, so the page draws `warning`.
+live journey =
+  storage.slot("journey", Journey {}, shows_notice: false, on.outside_change: @is_stale = true)
+
+live squares =
+  storage.records<Text>("country", shows_notice: false, on.outside_change: @is_stale = true)
+
+live has_failed = @squares.has_failed or @journey.has_failed
+
+pub live warning: Text? = if @has_failed {
+  "Your changes couldn't be saved on this device."
+} else {
+  none
+}
 
 pub live is_ready = not @squares.is_loading
 pub live best_streak = @journey.value.best_streak
@@ -39,7 +51,7 @@ fn retry_squares() {
 
 // There may be room again while the game is paused, when nothing else would save.
 task retry_failed_saves {
-  run while (@squares.has_failed or @journey.has_failed) and not @is_stale
+  run while @has_failed and not @is_stale
 
   loop {
     await sleep(1s)

@@ -107,13 +107,11 @@ test "what a rope changed while storage was full is saved with the next step" {
   expect lines.has("bees to seas") and lines.has("snake to cake") and not lines.has("trees to bees")
 }
 
-test "a paused game is saved once there's room, and doesn't nag until then" {
+test "a paused game is saved once there's room, and its notice doesn't flicker until then" {
   set_time_limit(120s)
   tab = clear_first_rope_with_storage_full()
   tab.press("escape")
-  tab.click("Dismiss")
-  wait(1100ms)
-  expect not tab.has_text(css("body"), failure_notice)
+  always(() => tab.has_text(css("body"), failure_notice), () => wait(1100ms))
   tab.set_storage_full(false)
   wait(1100ms)
   tab.reload()

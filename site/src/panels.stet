@@ -17,6 +17,7 @@ pub view Welcome() {
       "Wander with " <kbd>"arrows"</kbd> ". Hop with " <kbd>"Space"</kbd> " as the ring closes."
     </p>
     <p class="how for-touch">"Hold the cloth where you want to go. Tap Hop as the ring closes."</p>
+    <Warning/>
     <button class="go" autofocus on.click={session.play()}>
       if session.phase == :waiting { "Jump in" } else { "Carry on" }
     </button>
@@ -25,6 +26,7 @@ pub view Welcome() {
 
 pub view Dashboard() {
   <Tally/>
+  <Warning/>
   <Situation/>
   <div class="tools">
     <button aria-label="Sample book, {book.progress}" on.click={session.open_book()}>
@@ -45,6 +47,10 @@ pub view Dashboard() {
   >
     "Hop"
   </button>
+}
+
+view Warning() {
+  if album.warning is some(warning) { <p class="warning" role="alert">{warning}</p> }
 }
 
 view Tally() {

@@ -6,7 +6,8 @@ import ./rules/tune { Note }
 // A browser allows sound only after a click or a key press, so this is made when play begins.
 var audio: AudioContext? = none
 
-live setting = storage.slot("sound", true)
+// If storage is full, the album warns of it.
+live setting = storage.slot("sound", true, shows_notice: false)
 pub live is_on = @setting.value
 
 pub fn toggle() { @setting.set(not @is_on) }
