@@ -3,12 +3,22 @@
 import time
 from support.chromium import open_tab
 
-# The fault lasts until `mend` is called.
-FAULT = """{
-  const real = IDBFactory.prototype.open
-  IDBFactory.prototype.open = () => { throw new DOMException("", "UnknownError") }
-  window.mend = () => { IDBFactory.prototype.open = real }
-}"""
+# A read can fail at each of its steps. These are the browser's methods, and what they do instead.
+THROW = "throw new DOMException('', 'UnknownError')"
+ABORT = "const begun = real.apply(this, arguments); queueMicrotask(() => begun.abort()); return begun"
+FAULTS = [
+    ("IDBFactory.prototype.open", THROW),
+    ("IDBDatabase.prototype.transaction", THROW),
+    ("IDBDatabase.prototype.transaction", ABORT),
+]
+
+
+def until_mended(method, fault):
+    return f"""{{
+      const real = {method}
+      {method} = function () {{ {fault} }}
+      window.mend = () => {{ {method} = real }}
+    }}"""
 
 
 def play_until(tab, *chants):
@@ -30,8 +40,12 @@ with open_tab() as tab:
     left = land_lines(tab)
     assert "bees to seas" in left, left
 
-    tab.visit(FAULT)
-    tab.run("mend()")
-    play_until(tab, "back")
-    tab.visit()
-    assert land_lines(tab) == left, f"the land was {left}, and is now {land_lines(tab)}"
+    for method, fault in FAULTS:
+        tab.visit(until_mended(method, fault))
+        warnings = tab.texts(".warning")
+        tab.run("mend()")
+        play_until(tab, "back")
+        tab.visit()
+        assert land_lines(tab) == left, f"{method}: the land was {left}, and is {land_lines(tab)}"
+        assert "couldn't be read" in "".join(warnings), f"{method}: the page didn't say so"
+        assert not tab.texts(".warning")
