@@ -16,7 +16,9 @@ live squares =
 
 live has_failed = @squares.has_failed or @journey.has_failed
 
-pub live warning: Text? = if @has_failed {
+pub live warning: Text? = if @squares.is_unavailable {
+  "The saved land couldn't be read, so this land won't be kept. Reload to try again."
+} else if @has_failed {
   "Your changes couldn't be saved on this device."
 } else {
   none
@@ -36,17 +38,22 @@ pub fn keep(game: Game, events: [Event]) {
 
   touched = squares_touched(events)
   for corner in touched {
-    @squares.set(square_key(corner), square_digits(game.world.country, corner))
+    save_square(square_key(corner), square_digits(game.world.country, corner))
   }
 
   if touched.is_empty() { retry_squares() }
   @journey.set(journey_of(game, max(@best_streak, game.streak)))
 }
 
+// Land that couldn't be read may still be there, so nothing is saved in its place.
+fn save_square(key: Str, digits: Str) {
+  if not @squares.is_unavailable { @squares.set(key, digits) }
+}
+
 // Squares that couldn't be saved go along with the next one that's set, so this sets one unchanged.
 fn retry_squares() {
   key = square_key(home)
-  if @squares.has_failed { @squares.set(key, @squares.all.get(key) else "") }
+  if @squares.has_failed { save_square(key, @squares.all.get(key) else "") }
 }
 
 // There may be room again while the game is paused, when nothing else would save.
