@@ -168,3 +168,25 @@ test "the notice of a failed save covers no button, label or line, and goes once
   wait(1100ms)
   expect not tab.has_text(css("body"), failure_notice)
 }
+
+test "going back to a tab that couldn't save keeps the swatches and the run won in another" {
+  set_time_limit(120s)
+  first = start_game()
+  first.set_storage_full(true)
+  first.press("left")
+  wait(100ms)
+  first.press("escape")
+  second = start_game()
+  first.set_storage_full(false)
+  wait(2500ms)
+  second.press("space")
+  wait(400ms)
+  second.press("escape")
+  first.click("Carry on")
+  first.press("right")
+  wait(400ms)
+  first.reload()
+  first.click("Jump in")
+  expect text_of(first, ".tally") == "0 clean jumps slowly · best 1"
+  expect first.is_visible("Sample book, 4 of 42")
+}
