@@ -190,3 +190,20 @@ test "going back to a tab that couldn't save keeps the swatches and the run won 
   expect text_of(first, ".tally") == "0 clean jumps slowly · best 1"
   expect first.is_visible("Sample book, 4 of 42")
 }
+
+// A tab that's behind saves an older journey, and a browser that's killed goes back to one.
+test "the swatches and the best run are kept, whatever becomes of the saved journey" {
+  set_time_limit(120s)
+  tab = start_game()
+  wait(2500ms)
+  older = tab.stored(:local, "journey")
+  tab.press("space")
+  wait(400ms)
+  for journey in [older, none, "\{\"x\":"] {
+    tab.store(:local, "journey", journey)
+    tab.reload()
+    tab.click("Jump in")
+    expect text_of(tab, ".tally") == "0 clean jumps slowly · best 1"
+    expect tab.is_visible("Sample book, 4 of 42")
+  }
+}
