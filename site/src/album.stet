@@ -6,17 +6,19 @@ import ./rules/spot { home }
 
 // Whether another tab has saved since this one last loaded.
 pub var is_stale = false
+pub var best_streak = 0
 
 // Stet's own notice of a failed save would cover the Hop button, so the page draws `warning`.
 live journey =
   storage.slot("journey", Journey {}, shows_notice: false, on.outside_change: @is_stale = true)
 
-live squares =
+// These are the squares of land, and the prizes.
+live records =
   storage.records<Text>("country", shows_notice: false, on.outside_change: @is_stale = true)
 
-live has_failed = @squares.has_failed or @journey.has_failed
+live has_failed = @records.has_failed or @journey.has_failed
 
-pub live warning: Text? = if @squares.is_unavailable {
+pub live warning: Text? = if @records.is_unavailable {
   "The saved land couldn't be read, so this land won't be kept. Reload to try again."
 } else if @has_failed {
   "Your changes couldn't be saved on this device."
@@ -24,12 +26,13 @@ pub live warning: Text? = if @squares.is_unavailable {
   none
 }
 
-pub live is_ready = not @squares.is_loading
-pub live best_streak = @journey.value.best_streak
+pub live is_ready = not @records.is_loading
 
 pub fn load() -> Game {
   @is_stale = false
-  restore(@journey.value, @squares.all)
+  saved = @journey.value.with_prizes(@records.all.keys())
+  @best_streak = saved.best_streak
+  restore(saved, @records.all)
 }
 
 // Saves whatever these events have changed.
@@ -38,22 +41,28 @@ pub fn keep(game: Game, events: [Event]) {
 
   touched = squares_touched(events)
   for corner in touched {
-    save_square(square_key(corner), square_digits(game.world.country, corner))
+    save_record(square_key(corner), square_digits(game.world.country, corner))
   }
 
-  if touched.is_empty() { retry_squares() }
-  @journey.set(journey_of(game, max(@best_streak, game.streak)))
+  if touched.is_empty() { retry_records() }
+
+  @best_streak = max(@best_streak, game.streak)
+  latest = journey_of(game, @best_streak)
+  @journey.set(latest)
+  for key in latest.prize_keys() {
+    if not @records.all.has(key) { save_record(key, "") }
+  }
 }
 
 // Land that couldn't be read may still be there, so nothing is saved in its place.
-fn save_square(key: Str, digits: Str) {
-  if not @squares.is_unavailable { @squares.set(key, digits) }
+fn save_record(key: Str, text: Str) {
+  if not @records.is_unavailable { @records.set(key, text) }
 }
 
-// Squares that couldn't be saved go along with the next one that's set, so this sets one unchanged.
-fn retry_squares() {
+// Records that couldn't be saved go along with the next one that's set, so this sets one unchanged.
+fn retry_records() {
   key = square_key(home)
-  if @squares.has_failed { save_square(key, @squares.all.get(key) else "") }
+  if @records.has_failed { save_record(key, @records.all.get(key) else "") }
 }
 
 // There may be room again while the game is paused, when nothing else would save.
@@ -62,7 +71,7 @@ task retry_failed_saves {
 
   loop {
     await sleep(1s)
-    retry_squares()
+    retry_records()
 
     // Unlike `set`, this never replaces what another tab has saved meanwhile.
     if @journey.has_failed {
@@ -72,6 +81,6 @@ task retry_failed_saves {
 }
 
 pub fn forget() {
-  for key in @squares.all.keys() { @squares.remove(key) }
+  for key in @records.all.keys() { @records.remove(key) }
   @journey.set(Journey {})
 }

@@ -26,7 +26,9 @@ test "the book has what the walker has stood on, and the game waits while it's o
 test "starting afresh asks first, and then forgets everything" {
   set_time_limit(120s)
   tab = start_game()
-  wait(2800ms)
+  wait(2500ms)
+  tab.press("space")
+  wait(300ms)
   tab.click("Sample book, 4 of 42")
   tab.click("Start afresh")
   tab.click("Cancel")
@@ -38,5 +40,5 @@ test "starting afresh asks first, and then forgets everything" {
   tab.reload()
   expect tab.texts(css(".hem li")).has("mountain to fountain")
   tab.click("Jump in")
-  expect tab.is_visible("Sample book, 1 of 42")
+  expect tab.is_visible("Sample book, 1 of 42") and tab.is_visible("slowly · best 0")
 }

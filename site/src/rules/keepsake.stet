@@ -30,6 +30,26 @@ pub fn journey_of(game: Game, best_streak: Int) -> Journey {
   }
 }
 
+// Each swatch and best run is also saved as a key of its own, which no later save can replace.
+pub fn Journey.prize_keys(self) -> List<Text> {
+  @found.map(name => "swatch:{name}") + ["run:{@best_streak}"]
+}
+
+pub fn Journey.with_prizes(self, keys: [Text]) -> Journey {
+  var journey = self
+  for key in keys {
+    if key.strip_prefix("swatch:") is some(name) and not journey.found.has(name) {
+      journey.found.push(name)
+    }
+
+    if key.strip_prefix("run:")?.to_int() is some(run) {
+      journey.best_streak = max(journey.best_streak, run)
+    }
+  }
+
+  journey
+}
+
 // A square is known by its northwest corner.
 pub fn square_of(spot: Spot) -> Spot {
   Spot { x: spot.x - spot.x.floor_mod(square_paces), y: spot.y - spot.y.floor_mod(square_paces) }

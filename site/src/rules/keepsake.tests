@@ -50,6 +50,14 @@ test "a journey is read back as it was saved" {
   expect journey_of(restore(journey, Map()), 3) == journey
 }
 
+test "the prizes of several tabs add up, in whichever order they were saved" {
+  first = Journey { found: ["boat", "bees"], best_streak: 10 }
+  second = Journey { found: ["boat", "cake"], best_streak: 9 }
+  (earlier, later) = each((first, second), (second, first))
+  journey = later.with_prizes(earlier.prize_keys() + ["0,8"] + later.prize_keys())
+  expect journey.found.sorted() == ["bees", "boat", "cake"] and journey.best_streak == 10
+}
+
 test "any save at all gives a game that can be played" (journey: Journey, key: Text, digits: Text) {
   var game = restore(journey, Map.of([key, "0,0"], name => (name, digits)))
   expect game.world.companion is :boat | :goat | :coat
