@@ -36,6 +36,46 @@ test "the walker follows a finger, until the touch is interrupted" {
   expect tab.is_visible("2 west of home")
 }
 
+test "letting go of one key doesn't let go of another for the same way" {
+  set_time_limit(120s)
+  tab = start_game()
+  tab.key_down("down")
+  tab.press("s")
+  wait(600ms)
+  expect text_of(tab, ".situation small") == "3 south of home"
+}
+
+test "a finger still leads after another has brushed the cloth" {
+  set_time_limit(120s)
+  tab = start_game()
+  tab.finger_down(css("#stage"), 100, 285)
+  tab.finger_down(css("#stage"), 200, 285, finger: 2)
+  tab.finger_up(finger: 2)
+  wait(400ms)
+  expect text_of(tab, ".situation small") == "2 west of home"
+}
+
+test "a key that's already down when play starts or resumes is obeyed" {
+  set_time_limit(120s)
+  tab = open_game()
+  tab.key_down("down")
+  tab.click("Jump in")
+  wait(400ms)
+  expect text_of(tab, ".situation small") == "2 south of home"
+  tab.press("escape")
+  tab.click("Carry on")
+  wait(200ms)
+  expect text_of(tab, ".situation small") == "3 south of home"
+
+  // After the page has stopped listening, it takes a repeat to show that the key is still down.
+  tab.hide()
+  tab.show()
+  tab.click("Carry on")
+  tab.key_repeat("down")
+  wait(400ms)
+  expect text_of(tab, ".situation small") == "5 south of home"
+}
+
 test "leaving the tab pauses the game, and lets go of the keys" {
   set_time_limit(120s)
   tab = start_game()
