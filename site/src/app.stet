@@ -28,8 +28,8 @@ view Page() {
 
 fn key_down(event: KeyEvent) {
   if session.phase != :playing or event.ctrl or event.alt or event.meta { return }
-  if way_for_key(event.code) is some(way) {
-    if not event.repeat { session.press(way) }
+  if way_for_key(event.code) is not none {
+    if not event.repeat { session.press(event.code) }
   } else if event.key == " " {
     if not event.repeat { session.hop() }
   } else if event.key == "Escape" {
@@ -42,7 +42,7 @@ fn key_down(event: KeyEvent) {
 }
 
 fn key_up(event: KeyEvent) {
-  if way_for_key(event.code) is some(way) { session.release(way) }
+  session.release(event.code)
 
   // Otherwise a hop would also press whichever button was clicked last.
   if event.key == " " and session.phase == :playing { event.prevent_default() }

@@ -3,7 +3,7 @@ import widgets/toasts
 import ./album
 import ./rules/country { Country }
 import ./rules/game { Event, FrameMs, Game }
-import ./rules/spot { Way, home }
+import ./rules/spot { home }
 import ./rules/steering { Steering }
 import ./rules/tune { notes_for }
 import ./rules/words { Word }
@@ -62,15 +62,17 @@ task pause_when_left {
   }
 }
 
-pub fn press(way: Way) { @steering.press(way) }
+pub fn press(code: Str) { @steering.press(code) }
 
-pub fn release(way: Way) { @steering.release(way) }
+pub fn release(code: Str) { @steering.release(code) }
 
-pub fn point(east: F64, south: F64) {
-  if @phase == :playing { @steering.point(east, south) }
+pub fn touch(pointer: Int) { @steering.touch(pointer) }
+
+pub fn point(pointer: Int, east: F64, south: F64) {
+  if @phase == :playing { @steering.point(pointer, east, south) }
 }
 
-pub fn lift_pointer() { @steering.lift_pointer() }
+pub fn lift(pointer: Int) { @steering.lift(pointer) }
 
 pub fn hop() {
   if @phase == :playing { _ = @game.hop() }

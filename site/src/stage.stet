@@ -15,34 +15,23 @@ const slow_frame_ms = 36
 var densest = 2.0
 
 pub view Stage() {
-  // The finger or mouse that's leading the walker.
-  var leader: Int? = none
-
-  fn lead(event: PointerEvent) {
-    if event.id == @leader {
-      session.point(event.x - event.width / 2.0, event.y - event.height * focus_level)
-    }
-  }
-
-  fn let_go(event: PointerEvent) {
-    if event.id != @leader { return }
-    @leader = none
-    session.lift_pointer()
-  }
-
   <canvas
     id="stage"
     role="img"
     aria-label="A wax-print country, with a giant girl on each horizon turning two skipping ropes"
     on.pointerdown={
-      if event.button == 0 { @leader = event.id }
+      if event.button == 0 { session.touch(event.id) }
       lead(event)
     }
     on.pointermove={lead(event)}
-    on.pointerup={let_go(event)}
-    on.pointercancel={let_go(event)}
+    on.pointerup={session.lift(event.id)}
+    on.pointercancel={session.lift(event.id)}
     on.mount={await animate(element)}
   ></canvas>
+}
+
+fn lead(event: PointerEvent) {
+  session.point(event.id, event.x - event.width / 2.0, event.y - event.height * focus_level)
 }
 
 fn animate(canvas: HTMLCanvasElement) {

@@ -22,9 +22,10 @@ pub fn Twin.new() -> Twin {
 pub fn Twin.play_frame(edit self, way: Way? = none) {
   // Each tap is slow, so there's none unless the walker could step in this frame.
   if way is some(tapped) and @game.stride.length - @game.stride.spent <= 100 {
-    @tab.press(["up", "right", "down", "left"][Int(tapped)])
-    @steering.press(tapped)
-    @steering.release(tapped)
+    arrow = ["Up", "Right", "Down", "Left"][Int(tapped)]
+    @tab.press(arrow.lower_ascii())
+    @steering.press("Arrow{arrow}")
+    @steering.release("Arrow{arrow}")
   }
 
   if (@game.ms_to_rope() else 1000) <= 200 and @game.hop() { @tab.press("space") }

@@ -6,6 +6,8 @@ const dead_zone = 24.0
 
 pub type Steering {
   keys: List<Way> = [],
+  // The finger or mouse that's leading the walker.
+  leader: Int? = none,
   pointed: List<Way> = [],
   // A press is kept until it has been tried, so that one made in the middle of a stride isn't lost.
   tapped: Way? = none,
@@ -24,16 +26,20 @@ pub fn way_for_key(code: Str) -> Way? {
   }
 }
 
-pub fn Steering.press(edit self, way: Way) {
-  @release(way)
+pub fn Steering.press(edit self, code: Str) {
+  way = way_for_key(code) else return
+  @release(code)
   @keys.insert(0, way)
   @tapped = way
 }
 
-pub fn Steering.release(edit self, way: Way) { @keys.retain(held => held != way) }
+pub fn Steering.release(edit self, code: Str) { @keys.retain(held => held != way_for_key(code)) }
+
+pub fn Steering.touch(edit self, pointer: Int) { @leader = pointer }
 
 // The pointer is held this far east and south of the walker, in pixels.
-pub fn Steering.point(edit self, east: F64, south: F64) {
+pub fn Steering.point(edit self, pointer: Int, east: F64, south: F64) {
+  if pointer != @leader { return }
   is_new = @pointed.is_empty()
   @pointed = []
   least = max(max(east.abs(), south.abs()) * 0.55, dead_zone)
@@ -48,7 +54,11 @@ pub fn Steering.point(edit self, east: F64, south: F64) {
   if is_new { @tapped = @pointed.first() }
 }
 
-pub fn Steering.lift_pointer(edit self) { @pointed = [] }
+pub fn Steering.lift(edit self, pointer: Int) {
+  if pointer != @leader { return }
+  @leader = none
+  @pointed = []
+}
 
 pub fn Steering.forget_tap(edit self) { @tapped = none }
 
