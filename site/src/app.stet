@@ -27,14 +27,16 @@ view Page() {
 }
 
 fn key_down(event: KeyEvent) {
-  if session.phase != :playing or event.ctrl or event.alt or event.meta { return }
-  if way_for_key(event.code) is not none {
-    if not event.repeat { session.press(event.code) }
-  } else if event.key == " " {
+  if event.ctrl or event.alt or event.meta { return }
+
+  // A direction that's pressed during a pause may still be held when it ends.
+  session.press(event.code)
+  if session.phase != :playing { return }
+  if event.key == " " {
     if not event.repeat { session.hop() }
   } else if event.key == "Escape" {
     session.pause()
-  } else {
+  } else if way_for_key(event.code) is none {
     return
   }
 

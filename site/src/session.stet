@@ -33,19 +33,24 @@ task give_way_to_another_tab {
 
 pub fn play() {
   if album.is_stale { @game = album.load() }
+  @steering.forget_tap()
   @phase = :playing
   sound.wake()
 }
 
-// A key that's let go while the page isn't listening is never reported, so this lets go of them
-// all.
 pub fn pause() {
   if @phase == :playing { @phase = :paused }
+}
+
+// A key that's let go while the page isn't listening is never reported, so this lets go of them
+// all.
+fn stop_listening() {
+  pause()
   @steering = Steering()
 }
 
 pub fn open_book() {
-  pause()
+  stop_listening()
   @phase = :reading
 }
 
@@ -58,7 +63,7 @@ pub fn start_afresh() {
 task pause_when_left {
   loop {
     await Window.wait_for(["blur", "visibilitychange", "pagehide"])
-    pause()
+    stop_listening()
   }
 }
 
@@ -68,9 +73,7 @@ pub fn release(code: Str) { @steering.release(code) }
 
 pub fn touch(pointer: Int) { @steering.touch(pointer) }
 
-pub fn point(pointer: Int, east: F64, south: F64) {
-  if @phase == :playing { @steering.point(pointer, east, south) }
-}
+pub fn point(pointer: Int, east: F64, south: F64) { @steering.point(pointer, east, south) }
 
 pub fn lift(pointer: Int) { @steering.lift(pointer) }
 
