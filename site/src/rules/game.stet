@@ -16,6 +16,9 @@ const landing_ms = 120
 // early.
 const grace_ms = 100
 
+// "Hop!" shows early enough that a hop is clean whether it's made at once or after a slow reaction.
+pub const shout_ms = 420
+
 // A hidden or busy tab gets no frames, so a longer gap than this is cut short.
 pub const longest_frame_ms = 100
 
@@ -81,6 +84,10 @@ pub fn Game.ms_to_rope(self) -> Int? {
   if @world.has_passed or not @world.swath.covers(@world.walker) { return none }
   ticks = @world.swath.tick_at(@world.walker) - @world.tick
   max(ticks * tick_ms(@streak) - @since_tick_ms, 0)
+}
+
+pub fn Game.is_time_to_hop(self) -> Bool {
+  @ms_to_rope() is some(ms) and ms <= shout_ms and not @flight.is_running()
 }
 
 // Returns false if the walker can't hop yet.

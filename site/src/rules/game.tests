@@ -56,6 +56,14 @@ test "there's no second hop until the walker has landed" {
   expect game.hop()
 }
 
+test "someone who hopped too early clears the rope by hopping again when they're told to" {
+  var game = new_game()
+  game.wait(1800)
+  expect game.hop()
+  while not game.is_time_to_hop() { game.wait(1) }
+  expect game.hop() and game.wait(500).has(:cleared)
+}
+
 test "a coat keeps the walker up for longer" {
   companion = each(Word.boat, Word.goat, Word.coat)
   var game = Game(World(Country(), home, companion), [])

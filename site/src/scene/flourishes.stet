@@ -6,7 +6,7 @@ import ../art/looks { ground }
 import ../art/marks { Dye }
 import ../art/portraits { Girl }
 import ../art/press { fill, stroke }
-import ../rules/game { Event, Game }
+import ../rules/game { Event, Game, shout_ms }
 import ../rules/spot { Spot }
 import ../rules/words { Word }
 import ./frame { Frame }
@@ -19,9 +19,6 @@ const burst_seconds = 0.55
 
 // The ring starts to close this long before the rope comes.
 const cue_ms = 1000
-
-// "Hop!" shows early enough that a hop is clean whether it's made at once or after a slow reaction.
-const shout_ms = 420
 
 // A thing that's turning into its rhyme. `progress` goes from 0 to 1.
 pub data Burst { was: Word, progress: F64 = 0.0 }
@@ -67,7 +64,7 @@ pub fn draw_cue(frame: Frame, game: Game) {
 
 pub fn draw_shouts(frame: Frame, game: Game) {
   pace = frame.lens.pace
-  if game.ms_to_rope() is some(ms) and ms <= shout_ms and not game.flight.is_running() {
+  if game.is_time_to_hop() {
     shout(
       frame,
       "Hop!",
