@@ -94,6 +94,11 @@ pub fn Game.is_time_to_hop(self) -> Bool {
 pub fn Game.hop(edit self) -> Bool {
   claim identical(self, Game { ..old self, flight: @flight })
 
+  // A hop that's called for is taken, and lasts until the rope is due.
+  claim if (old self).is_time_to_hop() {
+    result and (old self).ms_to_rope() is some(ms) and ms < @flight.left()
+  }
+
   if @giggle.is_running() or @flight.spent < @flight.length + landing_ms { return false }
 
   // A coat billows, and lets its wearer down slowly.
