@@ -86,8 +86,12 @@ pub fn Game.ms_to_rope(self) -> Int? {
   max(ticks * tick_ms(@streak) - @since_tick_ms, 0)
 }
 
+fn Game.can_hop(self) -> Bool {
+  not @giggle.is_running() and @flight.spent >= @flight.length + landing_ms
+}
+
 pub fn Game.is_time_to_hop(self) -> Bool {
-  @ms_to_rope() is some(ms) and ms <= shout_ms and not @flight.is_running()
+  @ms_to_rope() is some(ms) and ms <= shout_ms and @can_hop()
 }
 
 // Returns false if the walker can't hop yet.
@@ -99,7 +103,7 @@ pub fn Game.hop(edit self) -> Bool {
     result and (old self).ms_to_rope() is some(ms) and ms < @flight.left()
   }
 
-  if @giggle.is_running() or @flight.spent < @flight.length + landing_ms { return false }
+  if not @can_hop() { return false }
 
   // A coat billows, and lets its wearer down slowly.
   @flight = Timer { length: if @world.companion == :coat { 620 } else { 480 } }
