@@ -1,6 +1,6 @@
-import test_tabs { BrowserTab, css, wait }
+import test_tabs { BrowserTab, TestColor, css, wait }
 import ./art/marks { Dye }
-import ./helpers { start_game }
+import ./helpers { open_game, start_game }
 
 with test_tabs
 
@@ -43,6 +43,37 @@ test "the gold rope is drawn at the walker's feet when it's time to be off the g
   expect dye_near(tab, 274, 225, spacing: 1) == :gold
   wait(200ms)
   expect dye_near(tab, 274, 287, spacing: 1) == :gold
+}
+
+// With reduced motion, a game that isn't moving always gives the same picture.
+fn start_still_game(journey: Str) -> BrowserTab {
+  tab = open_game()
+  tab.set_reduced_motion(true)
+  tab.store(:local, "journey", journey)
+  tab.reload()
+  tab.click("Jump in")
+  tab
+}
+
+// This line runs down across the horizon, where the white rope lies as a game begins.
+fn colors_at_horizon(tab: BrowserTab) -> List<TestColor> {
+  wait(200ms)
+  List.filled_by(12, i => tab.color_at(css("#stage"), 300, 155.0 + 3.0 * F64(i)))
+}
+
+fn expect_picture_of_a_reload(tab: BrowserTab) {
+  colors = colors_at_horizon(tab)
+  tab.reload()
+  expect colors == colors_at_horizon(tab)
+}
+
+test "starting afresh far from home brings both ropes home" {
+  set_time_limit(120s)
+  tab = start_still_game(`{"y":400}`)
+  tab.click(css(".tools button:first-child"))
+  tab.click("Start afresh")
+  tab.click("Forget it all")
+  expect_picture_of_a_reload(tab)
 }
 
 test "nothing that a person might press breaks the page" {
