@@ -76,6 +76,18 @@ test "starting afresh far from home brings both ropes home" {
   expect_picture_of_a_reload(tab)
 }
 
+test "a journey from another tab is drawn as a reload would draw it, however near or far" {
+  set_time_limit(120s)
+  tab = start_still_game(`{}`)
+  for (x, y) in [(1, 2), (-30, 2), (9000, -9000)] {
+    tab.store(:local, "journey", "\{\"x\":{x},\"y\":{y}\}")
+    tab.click("Carry on")
+    tab.press("escape")
+    expect_picture_of_a_reload(tab)
+    tab.click("Jump in")
+  }
+}
+
 test "nothing that a person might press breaks the page" {
   set_time_limit(300s)
   start_game().run_random_steps(25)
