@@ -19,9 +19,17 @@ pub var game = Game(World(Country(), home, :boat), [])
 pub var obstacle: Word? = none
 var steering = Steering()
 
+// The picture starts over whenever this changes.
+pub var games_loaded = 0
+
+fn load_game() {
+  @game = album.load()
+  @games_loaded += 1
+}
+
 task open_album {
   await until album.is_ready
-  @game = album.load()
+  load_game()
   @phase = :waiting
 }
 
@@ -32,7 +40,7 @@ task give_way_to_another_tab {
 }
 
 pub fn play() {
-  if album.is_stale { @game = album.load() }
+  if album.is_stale { load_game() }
   @steering.forget_tap()
   @phase = :playing
   sound.wake()
@@ -56,7 +64,7 @@ pub fn open_book() {
 
 pub fn start_afresh() {
   album.forget()
-  @game = album.load()
+  load_game()
   @phase = :waiting
 }
 

@@ -36,7 +36,7 @@ fn lead(event: PointerEvent) {
 
 fn animate(canvas: HTMLCanvasElement) {
   pen = canvas.get_context("2d", alpha: false) else return
-  var scene = fit_scene(canvas), slow_frames = 0
+  var scene = fit_scene(canvas), games_shown = session.games_loaded, slow_frames = 0
   var last_frame = (await Window.next_frame()).floor()
   loop {
     scene.draw(pen, session.game)
@@ -47,7 +47,11 @@ fn animate(canvas: HTMLCanvasElement) {
     if slow_frames == most_slow_frames { @densest = 1.0 }
 
     events = session.advance(ms)
-    if measure(canvas) != scene.screen { scene = fit_scene(canvas) }
+    if measure(canvas) != scene.screen or games_shown != session.games_loaded {
+      scene = fit_scene(canvas)
+      games_shown = session.games_loaded
+    }
+
     is_calm = Window.matches_media("(prefers-reduced-motion: reduce)")
     scene.advance(F64(ms) / 1000.0, session.game, events, is_calm)
   }

@@ -48,9 +48,6 @@ pub fn Scene.advance(edit self, seconds: F64, game: Game, events: [Event], is_ca
   flourishes.advance_bursts(edit @bursts, seconds, if is_calm { [] } else { events })
   @aims.advance(seconds, game)
   @poise.advance(seconds, game)
-
-  // The walker is only this far off when another game has been loaded.
-  if (walker.place(game) - @focus).length() > 5.0 { @focus = walker.place(game) }
   @focus = @focus.mix(walker.place(game), 1.0 - (-6.0 * seconds).exp())
 }
 
