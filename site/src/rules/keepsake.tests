@@ -58,6 +58,11 @@ test "the prizes of several tabs add up, in whichever order they were saved" {
   expect journey.found.sorted() == ["bees", "boat", "cake"] and journey.best_streak == 10
 }
 
+test "a square that's saved under a damaged key is left out" {
+  country = restore(Journey {}, Map.of(["1,0"], key => (key, "1"))).world.country
+  expect country.word_at(Spot { x: 1, y: 0 }) == :bay
+}
+
 test "any save at all gives a game that can be played" (journey: Journey, key: Text, digits: Text) {
   var game = restore(journey, Map.of([key, "0,0"], name => (name, digits)))
   expect game.world.companion is :boat | :goat | :coat
