@@ -63,6 +63,15 @@ test "a square that's saved under a damaged key is left out" {
   expect country.word_at(Spot { x: 1, y: 0 }) == :bay
 }
 
+test "whatever else is in a save, a square is read back as it was written" (x: i8, y: i8) {
+  stray = "{each("", "0", "+")}{x % 8},{y % 8}"
+  written = "0110".repeat(16)
+  var squares = Map<Text, Text>()
+  squares[stray] = "1".repeat(64)
+  squares[square_key(home)] = written
+  expect square_digits(restore(Journey {}, squares).world.country, home) == written
+}
+
 test "any save at all gives a game that can be played" (journey: Journey, key: Text, digits: Text) {
   var game = restore(journey, Map.of([key, "0,0"], name => (name, digits)))
   expect game.world.companion is :boat | :goat | :coat
