@@ -113,7 +113,8 @@ fn spots_in(corner: Spot) -> List<Spot> {
 
 fn parse_key(key: Str) -> Spot? {
   (x, some(y)) = key.cut(',') else return none
-  plausible_spot(try x.to_int(), try y.to_int())
+  corner = square_of(try plausible_spot(try x.to_int(), try y.to_int()))
+  if square_key(corner) == key { corner } else { none }
 }
 
 // Nobody walks two billion paces, and this keeps a forged place well inside a Coordinate's limits.
