@@ -79,6 +79,12 @@ test "walking finds each word once" {
   expect events.filter(event => event is :found(_)) == [:found(:tray), :found(:bay), :found(:dune)]
 }
 
+test "someone who sets off at once has a swatch of where they stood" {
+  var game = new_game()
+  _ = game.advance(1, [:north])
+  expect game.found == Set.of([Word.boat, :bay, :tray])
+}
+
 test "a blocked walker takes their second choice, or is told what's in the way" {
   var game = Game(World(Country(), Spot { x: 1, y: -1 }, :goat), [])
   expect game.advance(50, [:east]) == [:blocked(:lake)]
