@@ -55,6 +55,8 @@ pub type Game {
   underfoot_ms: Int? = none,
   since_tick_ms: Int = 0,
 }
+  // The book has whatever the walker is standing on.
+  claim @found.has(@world.country.word_at(@world.walker)) and @found.has(@world.companion)
   claim @streak >= 0
   claim 0 <= @since_tick_ms < longest_tick_ms
   claim @giggle.left() <= giggle_ms and @stride.left() <= 240
@@ -117,6 +119,7 @@ pub fn Game.advance(edit self, ms: FrameMs, ways: [Way]) -> List<Event> {
   claim @has_walked(old self, ms, ways)
   claim @has_moved_on(old self, ms, ways)
   claim @has_reported(old self, result)
+  claim every word in old @found { @found.has(word) }
 
   var events = List<Event>()
   for spent in 0..ms {
@@ -140,6 +143,7 @@ fn Game.pass_millisecond(edit self, ways: [Way], edit events: List<Event>) {
   claim @has_walked(old self, 1, ways)
   claim @has_moved_on(old self, 1, ways)
   claim @has_reported(old self, events)
+  claim every word in old @found { @found.has(word) }
   claim every event in old events { events.has(event) }
 
   spec rope = @world.swath.rope
@@ -220,6 +224,8 @@ fn report_brushes(world: World, edit events: List<Event>) {
 }
 
 fn look_underfoot(world: World, edit found: Set<Word>, edit events: List<Event>) {
+  claim found.has(world.country.word_at(world.walker)) and found.has(world.companion)
+  claim every word in old found { found.has(word) }
   claim every event in old events { events.has(event) }
 
   for word in [world.country.word_at(world.walker), world.companion] {
