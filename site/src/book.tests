@@ -40,5 +40,5 @@ test "starting afresh asks first, and then forgets everything" {
   tab.reload()
   expect tab.texts(css(".hem li")).has("mountain to fountain")
   tab.click("Jump in")
-  expect tab.is_visible("Sample book, 1 of 42") and tab.is_visible("slowly · best 0")
+  expect tab.is_visible("Sample book, 2 of 42") and tab.is_visible("slowly · best 0")
 }

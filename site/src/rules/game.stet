@@ -68,7 +68,8 @@ pub type Game {
   }
 
 pub fn Game.new(take world: World, found: [Word]) -> Game {
-  Game { came_from: world.walker, found: Set.of(found + [world.companion]), world }
+  at_hand = [world.companion, world.country.word_at(world.walker)]
+  Game { came_from: world.walker, found: Set.of(found + at_hand), world }
 }
 
 // The world's tick, with the fraction of it that has gone by.

@@ -76,7 +76,7 @@ test "walking finds each word once" {
   var game = new_game()
   events = game.hold(960, [:north])
   expect game.world.walker == Spot { x: 0, y: -4 }
-  expect events.filter(event => event is :found(_)) == [:found(:tray), :found(:bay), :found(:dune)]
+  expect events.filter(event => event is :found(_)) == [:found(:tray), :found(:dune)]
 }
 
 test "someone who sets off at once has a swatch of where they stood" {

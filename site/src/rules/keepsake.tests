@@ -46,7 +46,14 @@ test "saving the squares that each frame touches keeps the whole country, anywhe
 }
 
 test "a journey is read back as it was saved" {
-  journey = Journey { x: -40, y: 7, companion: "coat", found: ["coat", "bees"], best_streak: 3 }
+  journey = Journey {
+    x: -40,
+    y: 7,
+    companion: "coat",
+    found: ["coat", "bees", "mat"],
+    best_streak: 3,
+  }
+
   expect journey_of(restore(journey, Map()), 3) == journey
 }
 
