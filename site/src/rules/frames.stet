@@ -38,6 +38,19 @@ spec fn Game.has_kept_time(self, before: Game, ms: Int) -> Bool {
   @ticks_since(before) * shortest_tick_ms + @head_start_ms() <= before.head_start_ms() + ms
 }
 
+// Over one millisecond, outside a giggle, a tick comes just when it has lasted as long as the run
+// says.
+spec fn Game.has_kept_tempo(self, before: Game) -> Bool {
+  lasted = before.since_tick_ms + 1
+  if before.giggle.left() > 1 {
+    @ticks_since(before) == 0 and @since_tick_ms == before.since_tick_ms
+  } else if lasted < tick_ms(before.streak) {
+    @ticks_since(before) == 0 and @since_tick_ms == lasted
+  } else {
+    @ticks_since(before) == 1 and @since_tick_ms == 0
+  }
+}
+
 // There's no new step until the last one is over.
 spec fn Game.has_kept_stride(self, before: Game, ms: Int) -> Bool {
   before.stride.left() <= ms
@@ -75,7 +88,8 @@ spec fn Game.has_swept_companion(self, before: Game, ms: Int) -> Bool {
 
 spec fn Timer.left(self) -> Int { max(@length - @spent, 0) }
 
-// The run moves only for a rope that has come underfoot, and each such rope is judged once.
+// The run moves only for a rope that has come underfoot, and each such rope is judged once. Nobody
+// trips before its hundredth millisecond there.
 pub spec fn Game.has_judged_fairly(self, before: Game, ms: Int) -> Bool {
   if before.underfoot_ms is none and not @has_met_rope_since(before) {
     @streak == before.streak
@@ -83,10 +97,13 @@ pub spec fn Game.has_judged_fairly(self, before: Game, ms: Int) -> Bool {
       and @giggle.left() == max(before.giggle.left() - ms, 0)
   } else if @underfoot_ms is some(waited) {
     @streak == before.streak
-      and (before.underfoot_ms is none or before.underfoot_ms == some(waited - ms))
+      and (if before.underfoot_ms is some(earlier) { waited == earlier + ms } else { waited <= ms })
       and (ms == 0 or not @flight.is_running())
   } else if @giggle.is_running() {
-    @streak == 0 and not @flight.is_running() and @giggle.left() >= giggle_ms - ms
+    @streak == 0
+      and not @flight.is_running()
+      and @giggle.left() >= giggle_ms - ms
+      and (before.underfoot_ms else 0) + ms >= 100
   } else {
     @streak == before.streak + 1 and before.flight.is_running()
   }

@@ -140,6 +140,7 @@ pub fn Game.advance(edit self, ms: FrameMs, ways: [Way]) -> List<Event> {
 
 fn Game.pass_millisecond(edit self, ways: [Way], edit events: List<Event>) {
   claim @follows(old self, 1)
+  claim @has_kept_tempo(old self)
   claim @has_judged_fairly(old self, 1) and @flight.left() <= (old @flight).left()
   claim @has_walked(old self, 1, ways)
   claim @has_moved_on(old self, 1, ways)
