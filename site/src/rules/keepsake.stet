@@ -52,6 +52,9 @@ pub fn Journey.with_prizes(self, keys: [Text]) -> Journey {
 
 // A square is known by its northwest corner.
 pub fn square_of(spot: Spot) -> Spot {
+  claim 0 <= spot.x - result.x < square_paces and 0 <= spot.y - result.y < square_paces
+  claim result.x % square_paces == 0 and result.y % square_paces == 0
+
   Spot { x: spot.x - spot.x.floor_mod(square_paces), y: spot.y - spot.y.floor_mod(square_paces) }
 }
 
