@@ -1,3 +1,5 @@
+import codec
+import sha256
 import ./spot { Way }
 import ./words { Rope }
 
@@ -55,6 +57,26 @@ test "a journey is read back as it was saved" {
   }
 
   expect journey_of(restore(journey, Map()), 3) == journey
+}
+
+// This square is from a real save, made after three ropes at home.
+test "a square that an earlier build saved is read back" {
+  digits = "1110033300000333000003330000333300033320000000000000000000000000"
+  country = restore(Journey {}, Map.of(["0,0"], key => (key, digits))).world.country
+  expect List.filled_by(8, x => country.word_at(Spot { x, y: 0 }))
+    == [:tray, :tray, :snake, :lake, :lake, :rake, :rake, :balloon]
+}
+
+// A save only says how many rhymes on each place is. So a change to the atlas, or to the order of a
+// family, would change the land in every save, and needs a new form of saving.
+test "saved digits still stand for the same words" {
+  var words = ""
+  for y in -150..150 by 3 {
+    for x in -150..150 by 3 { words.add(first_word(Spot { x, y }).name) }
+  }
+
+  for word in Word.all { words.add(word.rhyme(:onward).name) }
+  expect codec.hex(sha256.sha256(words)[..8]) == "a6861d817ad69d55"
 }
 
 test "the prizes of several tabs add up, in whichever order they were saved" {
