@@ -7,8 +7,8 @@ pub type Rope = onward | back
 // steep.
 pub type Footing = open | water | steep
 
-// A word's `onset` is the sound just before its stressed vowel, and its `rime` is all the rest from
-// that vowel on. Both are in ARPAbet, as a pronouncing dictionary gives them.
+// A word's `onset` is the run of consonants before its stressed vowel, and its `rime` is all the
+// rest from that vowel on. Both are in ARPAbet, as a pronouncing dictionary gives them.
 pub table Word | onset: Str | rime: Str     | footing: Footing {
   boat         | "B"        | "OW T"        | :open
   goat         | "G"        | "OW T"        | :open
@@ -91,7 +91,7 @@ pub fn Word.rhyme(self, rope: Rope) -> Word {
   }
 }
 
-// A true rhyme sounds the same from the stressed vowel on, and different just before it.
+// A true rhyme sounds the same from the stressed vowel on, and has a different onset.
 pub proof fn every_rhyme_is_true(word: Word, rope: Rope) {
   claim word.rhyme(rope).rime == word.rime
   claim word.rhyme(rope).onset != word.onset
