@@ -178,9 +178,13 @@ test "going back to a tab that couldn't save keeps the swatches and the run won 
   first.press("escape")
   second = start_game()
   first.set_storage_full(false)
+
+  // This step is saved before the first tab tries again, which would otherwise pause the second.
+  second.press("down")
   wait(2500ms)
   second.press("space")
   wait(400ms)
+  expect text_of(second, ".tally") == "1 clean jump strolling · best 1"
   second.press("escape")
   first.click("Carry on")
   first.press("right")
