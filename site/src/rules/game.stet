@@ -1,10 +1,12 @@
-// The world in time: walking, hopping, tripping, and the words that the walker has found.
+// The world in time: walking, hopping, tripping, and the words and ribbons that the walker has won.
+import ./dare { Dare, Ribbon, set_dare }
 import ./spot { Spot, Way }
 import ./swath { aimed_tick, first_sweeping_tick, ticks_in_pass }
 import ./tempo { tick_ms }
 import ./words { Rope, Word, either_rope_clears_an_obstacle }
 import ./world { World }
 
+part daring
 part frames
 
 pub const giggle_ms = 1200
@@ -33,6 +35,7 @@ pub type Event =
   | found(Word)
   | cleared
   | tripped
+  | won(Ribbon)
 
 // Something that's under way, in milliseconds. It's over once `spent` reaches `length`.
 pub data Timer { length: Int = 0, spent: Int = 0 }
@@ -46,6 +49,9 @@ pub fn Timer.progress(self) -> F64 {
 pub type Game {
   pub readonly world: World,
   pub readonly found: Set<Word>,
+  pub readonly dare: Dare,
+  // These are in order of number.
+  pub readonly ribbons: List<Ribbon>,
   pub readonly came_from: Spot,
   pub readonly streak: Int = 0,
   pub readonly stride: Timer = Timer {},
@@ -67,9 +73,23 @@ pub type Game {
       and (@world.has_passed or @world.tick * shortest_tick_ms + @head_start_ms() < ms)
   }
 
-pub fn Game.new(take world: World, found: [Word]) -> Game {
-  at_hand = [world.companion, world.country.word_at(world.walker)]
-  Game { came_from: world.walker, found: Set.of(found + at_hand), world }
+// The dare that was `left_open` stays open, if it's the one that follows these ribbons.
+pub fn Game.new(
+  take world: World,
+  found: [Word],
+  take ribbons: List<Ribbon> = [],
+  left_open: Dare? = none,
+) -> Game {
+  book = Set.of(found + [world.companion, world.country.word_at(world.walker)])
+  number = (ribbons.last()?.number else 0) + 1
+  var dare = if left_open is some(open) and open.number == number {
+    open
+  } else {
+    set_dare(number, world, book)
+  }
+
+  if dare.attempt is :under_way(_) { dare.attempt = :ended(:reloaded) }
+  Game { came_from: world.walker, found: book, dare, ribbons, world }
 }
 
 // The world's tick, with the fraction of it that has gone by.
@@ -132,6 +152,7 @@ pub fn Game.advance(edit self, ms: FrameMs, ways: [Way]) -> List<Event> {
 
     spec before = self
     @pass_millisecond(ways, edit events)
+    @judge_dare(edit events)
     proof frames_add_up(old self, before, self, spent, 1)
   }
 

@@ -91,6 +91,8 @@ pub fn Word.rhyme(self, rope: Rope) -> Word {
   }
 }
 
+pub fn Word.is_in_family_of(self, other: Word) -> Bool { @rime == other.rime }
+
 // A true rhyme sounds the same from the stressed vowel on, and has a different onset.
 pub proof fn every_rhyme_is_true(word: Word, rope: Rope) {
   claim word.rhyme(rope).rime == word.rime

@@ -14,3 +14,11 @@ test "every word is in just one family" {
     expect families.sum(family => family.count(other => other == word)) == 1
   }
 }
+
+test "two words are in one family just when one ring has both" {
+  for word in Word.all {
+    for other in Word.all {
+      expect word.is_in_family_of(other) == families.any(ring => ring.has(word) and ring.has(other))
+    }
+  }
+}
