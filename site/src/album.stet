@@ -1,8 +1,16 @@
 // What this browser keeps between visits.
+import json { Json }
 import storage
+import ./rules/dare { Dare }
 import ./rules/game { Event, Game }
-import ./rules/keepsake { Journey, journey_of, restore, square_digits, square_key, squares_touched }
+import ./rules/keepsake {
+  Journey, dare_records, journey_of, restore, square_digits, square_key, squares_touched,
+}
 import ./rules/spot { home }
+
+data Spare { records: Map<Text, Text> = Map() }
+
+Spare is Json
 
 // Whether another tab has saved since this one last loaded.
 pub var is_stale = false
@@ -12,11 +20,19 @@ pub var best_streak = 0
 live journey =
   storage.slot("journey", Journey {}, shows_notice: false, on.outside_change: @is_stale = true)
 
-// These are the squares of land, and the prizes.
+// These are the squares of land, the prizes, the ribbons and the dare.
 live records =
   storage.records<Text>("country", shows_notice: false, on.outside_change: @is_stale = true)
 
-live has_failed = @records.has_failed or @journey.has_failed
+// Like the swatches, the ribbons and the dare have a second copy, for a visit that can't read the
+// records. It isn't in the journey, which is rewritten at every step.
+live spare =
+  storage.slot("dares", Spare {}, shows_notice: false, on.outside_change: @is_stale = true)
+
+// The dare as this tab last saved it, if it has since it loaded.
+var kept_dare: Dare? = none
+
+live has_failed = @records.has_failed or @journey.has_failed or @spare.has_failed
 
 pub live warning: Text? = if @records.is_unavailable {
   "The saved land couldn't be read, so this land won't be kept. Reload to try again."
@@ -32,7 +48,8 @@ pub fn load() -> Game {
   @is_stale = false
   saved = @journey.value.with_prizes(@records.all.keys())
   @best_streak = saved.best_streak
-  restore(saved, @records.all)
+  @kept_dare = none
+  restore(saved, @records.all, spare: @spare.value.records)
 }
 
 // Saves whatever these events have changed.
@@ -51,6 +68,19 @@ pub fn keep(game: Game, events: [Event]) {
   @journey.set(latest)
   for key in latest.prize_keys() {
     if not @records.all.has(key) { save_record(key, "") }
+  }
+
+  keep_dare(game)
+}
+
+// This also saves the ribbons, which never change unless the dare does.
+pub fn keep_dare(game: Game) {
+  if @kept_dare == game.dare { return }
+  @kept_dare = game.dare
+  latest = dare_records(game.dare, game.ribbons)
+  @spare.set(Spare { records: latest })
+  for key, text in latest {
+    if @records.all.get(key) != text { save_record(key, text) }
   }
 }
 
@@ -77,10 +107,15 @@ task retry_failed_saves {
     if @journey.has_failed {
       @journey.change(_ => {})
     }
+
+    if @spare.has_failed {
+      @spare.change(_ => {})
+    }
   }
 }
 
 pub fn forget() {
   for key in @records.all.keys() { @records.remove(key) }
   @journey.set(Journey {})
+  @spare.set(Spare {})
 }

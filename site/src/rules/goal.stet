@@ -29,6 +29,14 @@ pub fn Goal.nearer_flag(self, walker: Spot) -> Spot {
   }
 }
 
+// Whether the ropes could ever let this be done. No rope moves a place out of its family.
+pub fn Goal.suits(self, country: Country) -> Bool {
+  match self {
+    :stand(flag, word) => word.is_in_family_of(country.word_at(flag))
+    :cross(west, _) => self == crossing_from(west) and last_shore(west, country) is none
+  }
+}
+
 // Chooses a goal for the dare of this number, other than the one that's `refused`. The same
 // arguments always give the same goal, and `salt` scatters it among all that the rules allow.
 pub fn choose_goal(

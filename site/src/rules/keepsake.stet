@@ -3,7 +3,9 @@
 import json { Json }
 import ./atlas { first_word }
 import ./country { Country }
+import ./dare { Dare, Ribbon }
 import ./game { Event, Game }
+import ./goal { Goal, crossing_from }
 import ./spot { Spot, home }
 import ./words { Word }
 import ./world { World }
@@ -50,6 +52,65 @@ pub fn Journey.with_prizes(self, keys: [Text]) -> Journey {
   journey
 }
 
+// A crossing has its western flag, and no word.
+data SavedDare { number: Int, swaps: Int, x: Int, y: Int, word: Text?, was_trying: Bool }
+
+SavedDare is Json
+
+// A ribbon's key is its number, so no number can have two, whichever tabs save them.
+pub fn dare_records(dare: Dare, ribbons: [Ribbon]) -> Map<Text, Text> {
+  (flag, word): (Spot, Text?) = match dare.goal {
+    :stand(only, named) => (only, "{named.name}")
+    :cross(west, _) => (west, none)
+  }
+
+  was_trying = dare.attempt is :under_way(_) | :ended(:reloaded)
+  var records = Map.of(ribbons, ribbon => ("ribbon:{ribbon.number}", "{ribbon.word.name}"))
+  records["dare"] = json.encode(SavedDare {
+    number: dare.number,
+    swaps: dare.swaps,
+    x: flag.x,
+    y: flag.y,
+    word,
+    was_trying,
+  })
+
+  records
+}
+
+fn ribbons_in(records: Map<Text, Text>) -> List<Ribbon> {
+  var ribbons = List<Ribbon>()
+  for key, name in records {
+    if parse_ribbon(key, name) is some(ribbon) { ribbons.push(ribbon) }
+  }
+
+  ribbons
+}
+
+fn parse_ribbon(key: Str, name: Str) -> Ribbon? {
+  number = try i32.of(try key.strip_prefix("ribbon:")?.to_int())
+  if number < 1 { return none }
+  Ribbon { number, word: try Word.from_name(name) }
+}
+
+fn dare_in(records: Map<Text, Text>, country: Country) -> Dare? {
+  saved = try json.try_decode<SavedDare>(try records.get("dare"))
+  flag = try plausible_spot(saved.x, saved.y)
+  goal = if saved.word is some(name) {
+    Goal.stand(flag, try Word.from_name(name))
+  } else {
+    crossing_from(flag)
+  }
+
+  if not goal.suits(country) { return none }
+  Dare {
+    number: saved.number,
+    swaps: try i32.of(saved.swaps),
+    goal,
+    attempt: if saved.was_trying and goal is :cross(_, _) { :ended(:reloaded) } else { :untried },
+  }
+}
+
 // A square is known by its northwest corner.
 pub fn square_of(spot: Spot) -> Spot {
   claim 0 <= spot.x - result.x < square_paces and 0 <= spot.y - result.y < square_paces
@@ -91,10 +152,11 @@ pub fn square_digits(country: Country, corner: Spot) -> Text {
   digits
 }
 
-// Whatever makes no sense is left as it would be in a new game.
-pub fn restore(journey: Journey, squares: Map<Text, Text>) -> Game {
+// Whatever makes no sense is left as it would be in a new game. `spare` is a second copy of the
+// dare's records, and either copy may be behind the other.
+pub fn restore(journey: Journey, records: Map<Text, Text>, spare: Map<Text, Text> = Map()) -> Game {
   var country = Country()
-  for key, digits in squares {
+  for key, digits in records {
     corner = parse_key(key) else continue
     for i, spot in spots_in(corner) {
       for _ in 0..(digits.bytes.get(i)?.to_digit(10) else 0) { country.brush(spot, :onward) }
@@ -104,7 +166,14 @@ pub fn restore(journey: Journey, squares: Map<Text, Text>) -> Game {
   named = Word.from_name(journey.companion) else :boat
   companion = if named.rime == Word.boat.rime { named } else { Word.boat }
   world = World(country, plausible_spot(journey.x, journey.y) else home, companion)
-  Game(world, journey.found.filter_map(name => Word.from_name(name)))
+  by_number = Map.of(ribbons_in(spare) + ribbons_in(records), ribbon => (ribbon.number, ribbon))
+  dares = [dare_in(records, world.country), dare_in(spare, world.country)].filter_map(dare => dare)
+  Game(
+    world,
+    journey.found.filter_map(name => Word.from_name(name)),
+    ribbons: by_number.values().sorted_by(ribbon => ribbon.number),
+    left_open: dares.sorted_by(dare => (dare.number, dare.swaps)).last(),
+  )
 }
 
 fn spots_in(corner: Spot) -> List<Spot> {

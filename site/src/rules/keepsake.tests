@@ -106,3 +106,78 @@ test "any save at all gives a game that can be played" (journey: Journey, key: T
   expect game.world.companion is :boat | :goat | :coat
   expect game.advance(100, [:east]).has(:ticked(1))
 }
+
+const bay_crossing = crossing_from(Spot { x: -18, y: 44 })
+
+// The records of a game whose ribbons all have this word.
+fn records_at(number: Int, goal: Goal, word: Word = :cat, swaps: Int = 0) -> Map<Text, Text> {
+  dare_records(Dare { number, swaps, goal }, List.filled_by(number - 1, i => Ribbon {
+    number: i + 1,
+    word,
+  }))
+}
+
+test "the dare and the ribbons are read back from either copy, wherever the walker has got to" (
+  x: i16,
+  y: i16,
+  won: u8,
+) {
+  ribbons = List.filled_by(won, i => Ribbon { number: i + 1, word: Word.all[i % Word.all.size] })
+  var game = Game(World(Country(), Spot { x, y }, :boat), [], ribbons: ribbons)
+  game.swap_dare()
+  saved = dare_records(game.dare, game.ribbons)
+  for restored in [restore(Journey {}, saved), restore(Journey {}, Map(), spare: saved)] {
+    expect restored.dare == game.dare and restored.ribbons == ribbons
+  }
+}
+
+test "a dare and its ribbons are saved in a form that mustn't change" {
+  dare = Dare { number: 3, swaps: 1, goal: bay_crossing, attempt: :under_way(Spot { x: 2, y: 44 }) }
+  saved = dare_records(dare, [Ribbon { number: 1, word: :tray }, Ribbon { number: 2, word: :fox }])
+  expect saved.map((key, text) => "{key} {text}") == [
+    "ribbon:1 tray",
+    "ribbon:2 fox",
+    `dare {"number":3,"swaps":1,"x":-18,"y":44,"was_trying":true}`,
+  ]
+  expect restore(Journey {}, saved).dare == Dare { ..dare, attempt: :ended(:reloaded) }
+}
+
+test "of two copies, the later dare is open, and each number has one ribbon" {
+  behind = each(records_at(2, :stand(home, :hay)), records_at(3, :stand(home, :hay)))
+  ahead = records_at(3, bay_crossing, word: :fox, swaps: 1)
+  for game in [
+    restore(Journey {}, behind, spare: ahead),
+    restore(Journey {}, ahead, spare: behind),
+  ] {
+    expect game.dare.goal == bay_crossing and game.ribbons.map(ribbon => ribbon.number) == [1, 2]
+  }
+}
+
+test "a save from before dares keeps everything, and has dare 1 set from its place" {
+  found = Word.all[..30].map(word => "{word.name}")
+  journey = Journey { x: 2, y: 44, companion: "goat", found, best_streak: 20 }
+  game = restore(journey, Map.of(["0,0"], key => (key, "1")))
+  expect journey_of(game, 20) == journey and game.world.country.word_at(home) == :tray
+  expect game.ribbons.is_empty() and game.dare.number == 1
+  expect 20 <= game.world.walker.paces_to(game.dare.next_flag(home)) <= 40
+  expect not game.found.has(game.dare.goal.emblem())
+}
+
+test "a saved dare that could never be won gives way to a new one" {
+  goal = each(Goal.stand(home, :cat), crossing_from(home))
+  game = restore(Journey {}, records_at(3, goal))
+  expect game.dare.number == 3 and game.dare.goal != goal and game.ribbons.size == 2
+}
+
+test "a damaged record gives no ribbon" {
+  (key, text) = each(
+    ("ribbon:0", "cat"),
+    ("ribbon:-1", "cat"),
+    ("ribbon:1", "dog"),
+    ("ribbon:", "cat"),
+    ("ribbon:9223372036854775807", "cat"),
+    ("dare", `{"number":`),
+  )
+  game = restore(Journey {}, Map.of([key], name => (name, text)))
+  expect game.ribbons.is_empty() and game.dare.number == 1
+}
