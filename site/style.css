@@ -119,11 +119,58 @@
   background: var(--gold);
 }
 
-.tally {
+/* The tally, the dare and any warning hang in the sky, between the girls' faces. */
+.overhead {
   position: absolute;
-  top: 8px;
-  left: 50%;
-  translate: -50%;
+  inset: 8px min(26vh, 29vw) auto;
+  display: grid;
+  place-items: start center;
+  gap: 8px 12px;
+  pointer-events: none;
+}
+
+.dare {
+  display: flex;
+  align-items: center;
+  gap: 0.5em;
+  padding: 0.35em 0.7em 0.35em 0.4em;
+  font-size: 0.9rem;
+  line-height: 1.2;
+}
+
+.dare.trying {
+  background: var(--gold);
+}
+
+.dare p {
+  margin: 0;
+  font-size: 0.92em;
+}
+
+.dare .number {
+  display: grid;
+  justify-items: center;
+  font-weight: 700;
+  white-space: nowrap;
+}
+
+.dare .terms {
+  display: flex;
+  flex-wrap: wrap;
+  column-gap: 0.8em;
+}
+
+.motif {
+  width: 3.2em;
+  border-radius: 8px;
+}
+
+.motif canvas {
+  display: block;
+  width: 100%;
+}
+
+.tally {
   justify-items: center;
   white-space: nowrap;
 }
@@ -145,15 +192,6 @@
   color: var(--cream);
   font-size: 0.75rem;
   text-align: center;
-}
-
-/* In play it hangs in the sky, below the tally. */
-.field > .warning {
-  position: absolute;
-  inset: 5.2rem 12px auto;
-  width: fit-content;
-  margin-inline: auto;
-  pointer-events: none;
 }
 
 .label small {
@@ -217,8 +255,30 @@
   .welcome .go { min-height: 0; padding-block: 0.3em; font-size: 1rem; }
 }
 
+/* The dare goes to one side, since a goat that hops from a crag nearly reaches the tally. */
+@media (min-width: 701px) and (min-aspect-ratio: 3 / 2) {
+  .overhead { grid-template-columns: minmax(0, 1fr) auto minmax(13rem, 1fr); }
+  .overhead .warning { grid-area: 1 / 1; justify-self: end; }
+  .tally { grid-area: 1 / 2; }
+  .overhead .dare { grid-area: 1 / 3; justify-self: start; }
+}
+
+/* On a small phone it's between the tally and the tools, or below them if the phone's upright. */
+@media (max-width: 700px) and (orientation: landscape) {
+  .overhead { inset-inline: 8px 140px; grid-template-columns: auto 1fr; }
+  .overhead .warning { grid-column: 1 / -1; }
+}
+
+@media (max-width: 700px) and (orientation: portrait) {
+  .overhead { inset-inline: 8px; gap: 4px; }
+  .tally { gap: 1px; padding-block: 1px; line-height: 1; }
+  .overhead .motif { width: 2.6em; }
+  .overhead .dare { justify-self: stretch; padding-block: 1px; line-height: 1.15; }
+  .overhead .warning { position: absolute; top: 24vh; }
+}
+
 @media (max-width: 700px) {
-  .tally { left: 8px; translate: none; }
+  .tally { justify-self: start; }
   .tools { inset: 8px 10px auto auto; }
   .situation { max-width: calc(100% - 122px); }
   .welcome { top: auto; bottom: 8px; }

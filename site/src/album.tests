@@ -1,7 +1,7 @@
 import test_tabs { BrowserTab, css, wait }
-import ./helpers { open_game, start_game, text_of }
+import ./helpers { clear_three_ropes, open_game, start_dare, start_game, text_of }
 import ./rules/atlas { first_word }
-import ./rules/spot { Spot }
+import ./rules/spot { Spot, home }
 import ./twin { Twin }
 
 with test_tabs
@@ -159,7 +159,7 @@ test "the notice of a failed save covers no button, label or line, and goes once
       tab.resize(width, height)
       wait(100ms)
       notice = tab.bounding_box(css("[role=alert]", showing: failure_notice))
-      others = tab.bounding_boxes(css(".field button, .hem li, .tally, .situation"))
+      others = tab.bounding_boxes(css(".field button, .hem li, .tally, .dare, .situation"))
       expect not others.any(other => other.overlaps(notice))
     }
   }
@@ -210,4 +210,35 @@ test "the swatches and the best run are kept, whatever becomes of the saved jour
     expect text_of(tab, ".tally") == "0 clean jumps slowly · best 1"
     expect tab.is_visible("Sample book, 4 of 42")
   }
+}
+
+test "a ribbon and the next dare are kept, whatever becomes of their second copy" {
+  set_time_limit(200s)
+  tab = start_dare(1, :stand(home, :tray), home)
+  older = tab.stored(:local, "dares")
+  clear_three_ropes(tab)
+  card = text_of(tab, ".dare")
+  expect card.starts_with("Dare 2 ")
+  for spare in [older, none, "\{\"records\":"] {
+    tab.store(:local, "dares", spare)
+    tab.reload()
+    tab.click("Jump in")
+    expect text_of(tab, ".dare") == card
+  }
+}
+
+test "a ribbon that's won while storage is full is saved once there's room" {
+  set_time_limit(200s)
+  tab = start_dare(1, :stand(home, :tray), home)
+  tab.set_storage_full(true)
+  clear_three_ropes(tab)
+  card = text_of(tab, ".dare")
+  tab.press("escape")
+  tab.set_storage_full(false)
+  wait(1100ms)
+  expect not tab.has_text(css("body"), failure_notice)
+  expect (tab.stored(:local, "dares") else "").contains(`"ribbon:1":"tray"`)
+  tab.reload()
+  tab.click("Jump in")
+  expect card.starts_with("Dare 2 ") and text_of(tab, ".dare") == card
 }

@@ -45,7 +45,7 @@ view Lines(hem: Hem) {
   </ul>
 }
 
-view Emblem(word: Word) {
+pub view Emblem(word: Word) {
   <canvas
     width="80"
     height="80"

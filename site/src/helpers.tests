@@ -1,4 +1,10 @@
+import json
 import test_tabs { BrowserTab, css, open_blank_tab, wait }
+import ./rules/dare { Dare, Ribbon }
+import ./rules/goal { Goal }
+import ./rules/keepsake { Journey, dare_records }
+import ./rules/spot { Spot, home }
+import ./rules/words { Word }
 
 // Every frame is really drawn, so the tests use a small window and few frames.
 pub fn open_game() -> BrowserTab {
@@ -17,3 +23,29 @@ pub fn start_game() -> BrowserTab {
 }
 
 pub fn text_of(tab: BrowserTab, selector: Str) -> Text { tab.texts(css(selector)).join("|") }
+
+pub fn ribbons_before(number: Int) -> List<Ribbon> {
+  List.filled_by(number - 1, i => Ribbon { number: i + 1, word: Word.all[i % Word.all.size] })
+}
+
+// Starts from a save in which this dare is open.
+pub fn start_dare(number: Int, goal: Goal, walker: Spot) -> BrowserTab {
+  tab = open_game()
+  records = dare_records(Dare { number, swaps: 0, goal }, ribbons_before(number))
+  tab.store(:local, "dares", "\{\"records\":{json.encode(records)}\}")
+  tab.store(:local, "journey", json.encode(Journey { x: walker.x, y: walker.y }))
+  tab.reload()
+  wait(200ms)
+  tab.click("Jump in")
+  tab
+}
+
+// At home, the first three ropes come at 2.7, 5.6 and 8.2 s, and the third makes a tray.
+pub fn clear_three_ropes(tab: BrowserTab) {
+  for gap in [2500ms, 2900ms, 2600ms] {
+    wait(gap)
+    tab.press("space")
+  }
+
+  wait(300ms)
+}

@@ -2,6 +2,7 @@
 import icons { Icon }
 import ./album
 import ./book
+import ./card { DareCard }
 import ./rules/tempo { full_speed_streak, pace_name }
 import ./rules/words { Word }
 import ./session
@@ -11,7 +12,7 @@ pub view Welcome() {
   <section class="welcome label">
     <h1>"Boat, Goat, Coat"</h1>
     <p>
-      "Whatever a rope brushes becomes its rhyme. The gold rope moves things on, and the white one moves them back."
+      "Whatever a rope brushes becomes its rhyme. The gold rope moves things on, and the white one moves them back. The girls have dares for you, and each wins a ribbon."
     </p>
     <p class="how for-keys">
       "Wander with " <kbd>"arrows"</kbd> ". Hop with " <kbd>"Space"</kbd> " as the ring closes."
@@ -25,8 +26,11 @@ pub view Welcome() {
 }
 
 pub view Dashboard() {
-  <Tally/>
-  <Warning/>
+  <div class="overhead">
+    <Tally/>
+    <DareCard/>
+    <Warning/>
+  </div>
   <Situation/>
   <div class="tools">
     <button aria-label="Sample book, {book.progress}" on.click={session.open_book()}>

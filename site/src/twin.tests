@@ -3,9 +3,11 @@
 import test_tabs { BrowserTab, css, wait }
 import vectors { vec2 }
 import ./art/looks { ground }
-import ./helpers { start_game, text_of }
+import ./helpers { ribbons_before, start_dare, start_game, text_of }
 import ./rules/country { Country }
+import ./rules/dare { Dare }
 import ./rules/game { Game }
+import ./rules/goal { Goal }
 import ./rules/spot { Spot, Way, home }
 import ./rules/steering { Steering }
 import ./rules/world { World }
@@ -16,6 +18,12 @@ pub data Twin { tab: BrowserTab, game: Game, steering: Steering = Steering() }
 
 pub fn Twin.new() -> Twin {
   Twin { tab: start_game(), game: Game(World(Country(), home, :boat), []) }
+}
+
+pub fn Twin.with_dare(number: Int, goal: Goal, start: Spot) -> Twin {
+  dare = Dare { number, swaps: 0, goal }
+  game = Game(World(Country(), start, :boat), [], ribbons: ribbons_before(number), left_open: dare)
+  Twin { tab: start_dare(number, goal, start), game }
 }
 
 // One frame of both games, with a tap of the key for `way`, and a hop if a rope is near.

@@ -55,7 +55,7 @@ pub fn Journey.with_prizes(self, keys: [Text]) -> Journey {
 // A crossing has its western flag, and no word.
 data SavedDare { number: Int, swaps: Int, x: Int, y: Int, word: Text?, was_trying: Bool }
 
-SavedDare is Json
+SavedDare is Json { is_saved = true }
 
 // A ribbon's key is its number, so no number can have two, whichever tabs save them.
 pub fn dare_records(dare: Dare, ribbons: [Ribbon]) -> Map<Text, Text> {

@@ -49,3 +49,23 @@ pub fn Spot.whereabouts(self) -> Text {
 expect home.whereabouts() == "At home"
 expect Spot { x: 3, y: -12 }.whereabouts() == "12 north, 3 east of home"
 expect Spot { x: -1, y: 0 }.whereabouts() == "1 west of home"
+
+// The way from here to `other` in words, or none if this is it.
+pub fn Spot.way_to(self, other: Spot) -> Text? {
+  (east, south) = (other.x - @x, other.y - @y)
+  var legs = List<Text>()
+  if east != 0 {
+    legs.push("{east.abs()} {if east < 0 { "west" } else { "east" }}")
+  }
+
+  if south != 0 {
+    legs.push("{south.abs()} {if south < 0 { "north" } else { "south" }}")
+  }
+
+  if legs.is_empty() { none } else { legs.join(", ") }
+}
+
+expect Spot { x: -2, y: 4 }.way_to(Spot { x: 10, y: -5 }) == "12 east, 9 north"
+expect home.way_to(Spot { x: -1, y: 0 }) == "1 west"
+expect home.way_to(Spot { x: 0, y: 3 }) == "3 south"
+expect home.way_to(home) is none

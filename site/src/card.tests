@@ -1,0 +1,95 @@
+import test_tabs { BoundingBox, BrowserTab, css, wait }
+import vectors { vec2 }
+import ./art/portraits { Girl }
+import ./helpers { open_game, start_dare, text_of }
+import ./rules/goal { crossing_from }
+import ./rules/spot { Spot, home }
+import ./scene/girls { on_screen, stature }
+import ./scene/lens { Lens }
+import ./twin { Twin }
+
+with test_tabs
+
+const west_flag = Spot { x: -18, y: 44 }
+const east_flag = Spot { x: 2, y: 44 }
+
+test "the welcome mentions dares, and the first is the same after ten steps and a reload" {
+  set_time_limit(120s)
+  expect open_game().has_text(css(".welcome"), "dares")
+  var twin = Twin()
+  card = "Dare 1 “We dare you to be on our flag when it turns to snail!” Needs a run of 2"
+  expect text_of(twin.tab, ".dare") == "{card} 9 east, 13 south"
+  expect twin.tab.name_of(css(".dare .motif")) == "snail"
+  twin.walk(:south, 10)
+  twin.reload()
+  expect text_of(twin.tab, ".dare") == "{card} 9 east, 3 south"
+}
+
+fn twin_in_a_try() -> Twin {
+  var twin = Twin.with_dare(3, crossing_from(west_flag), east_flag.beside(:west))
+  expect text_of(twin.tab, ".dare")
+    == "Dare 3 “We dare you to cross the bay!” Needs a run of 6 1 east No try yet. Begin on either flag."
+  twin.walk(:east, 1)
+  expect text_of(twin.tab, ".way") == "On the flag"
+  while twin.game.streak < 6 { twin.play_frame() }
+  expect text_of(twin.tab, ".way, .attempt") == "20 west|Your try has begun! Keep to the bay."
+  twin
+}
+
+test "the card leads to the finish during a try, which outlasts a pause and is won there" {
+  set_time_limit(400s)
+  var twin = twin_in_a_try()
+  twin.walk(:west, 2)
+  twin.tab.press("escape")
+  wait(500ms)
+  twin.tab.click("Carry on")
+  expect text_of(twin.tab, ".way, .attempt") == "18 west|Your try has begun! Keep to the bay."
+  twin.walk(:west, 18)
+  twin.play_frame()
+  expect text_of(twin.tab, ".dare .number, .dare .run, .attempt") == "Dare 4|Needs a run of 8"
+}
+
+test "the card says why a try ended, and leads to the nearer flag again" {
+  set_time_limit(400s)
+  var twin = twin_in_a_try()
+  while twin.game.dare.attempt is :under_way(_) { twin.walk(:east, 1) }
+  expect text_of(twin.tab, ".attempt") == "Try ended: you stepped off the bay."
+  twin.walk(:west, twin.game.world.walker.paces_to(east_flag) + 2)
+  expect text_of(twin.tab, ".way") == "18 west"
+
+  reason = each("you tripped", "the game was reloaded")
+  if reason == "you tripped" { wait(4s) } else { twin.reload() }
+  expect text_of(twin.tab, ".way, .attempt") == "2 east|Try ended: {reason}."
+}
+
+// Each girl's face with room to nod, and the walker at their tallest, as a goat that hops from a
+// crag.
+fn faces_and_walker(tab: BrowserTab) -> List<BoundingBox> {
+  stage = tab.bounding_box(css("#stage"))
+  lens = Lens(stage.width, stage.height, vec2(0.0, 0.0))
+  var areas = Girl.all.map(
+    girl => (on_screen(lens, girl, vec2(130.0, 108.0)), vec2(62.0, 60.0) * stature(lens))
+  )
+  areas.push((lens.project(lens.focus) - vec2(0.0, 1.7 * lens.pace), vec2(1.8, 2.1) * lens.pace))
+  areas.map(((middle, half)) => BoundingBox {
+    x: stage.x + middle.x - half.x,
+    y: stage.y + middle.y - half.y,
+    width: 2.0 * half.x,
+    height: 2.0 * half.y,
+  })
+}
+
+test "the longest cards cover no line, face, button or label, nor the walker" {
+  set_time_limit(120s)
+  goal = each(crossing_from(west_flag), Goal.stand(Spot { x: -2, y: -4 }, :mountain))
+  tab = start_dare(501, goal, Spot { x: 140, y: -120 })
+  for (width, height) in [(360, 700), (800, 360), (1280, 800)] {
+    tab.resize(width, height)
+    wait(100ms)
+    card = tab.bounding_box(css(".dare"))
+    others =
+      tab.bounding_boxes(css(".hem, .field button, .tally, .situation")) + faces_and_walker(tab)
+    expect others.filter(other => other.overlaps(card)) == []
+    expect not tab.overflows_horizontally(css(".dare"))
+  }
+}
