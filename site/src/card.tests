@@ -1,11 +1,13 @@
+import math { tau }
 import test_tabs { BoundingBox, BrowserTab, css, wait }
 import vectors { vec2 }
 import ./art/portraits { Girl }
 import ./helpers { open_game, start_dare, text_of }
 import ./rules/goal { crossing_from }
 import ./rules/spot { Spot, home }
+import ./scene/flags { pointer_place, pointer_side }
 import ./scene/girls { on_screen, stature }
-import ./scene/lens { Lens }
+import ./scene/lens { Lens, Point }
 import ./twin { Twin }
 
 with test_tabs
@@ -62,6 +64,11 @@ test "the card says why a try ended, and leads to the nearer flag again" {
   expect text_of(twin.tab, ".way, .attempt") == "2 east|Try ended: {reason}."
 }
 
+fn box_on(stage: BoundingBox, middle: Point, half: Point) -> BoundingBox {
+  corner = vec2(stage.x, stage.y) + middle - half
+  BoundingBox { x: corner.x, y: corner.y, width: 2.0 * half.x, height: 2.0 * half.y }
+}
+
 // Each girl's face with room to nod, and the walker at their tallest, as a goat that hops from a
 // crag.
 fn faces_and_walker(tab: BrowserTab) -> List<BoundingBox> {
@@ -71,15 +78,24 @@ fn faces_and_walker(tab: BrowserTab) -> List<BoundingBox> {
     girl => (on_screen(lens, girl, vec2(130.0, 108.0)), vec2(62.0, 60.0) * stature(lens))
   )
   areas.push((lens.project(lens.focus) - vec2(0.0, 1.7 * lens.pace), vec2(1.8, 2.1) * lens.pace))
-  areas.map(((middle, half)) => BoundingBox {
-    x: stage.x + middle.x - half.x,
-    y: stage.y + middle.y - half.y,
-    width: 2.0 * half.x,
-    height: 2.0 * half.y,
+  areas.map(((middle, half)) => box_on(stage, middle, half))
+}
+
+// Where the pointer would be, for each of sixteen headings.
+fn pointer_boxes(tab: BrowserTab) -> List<BoundingBox> {
+  stage = tab.bounding_box(css("#stage"))
+  lens = Lens(stage.width, stage.height, vec2(0.0, 0.0))
+  List.filled_by(16, i => {
+    angle = F64(i) * tau / 16.0
+    box_on(
+      stage,
+      pointer_place(lens, vec2(angle.cos(), angle.sin())),
+      vec2(0.5, 0.5) * (pointer_side * lens.pace),
+    )
   })
 }
 
-test "the longest cards cover no line, face, button or label, nor the walker" {
+test "the longest cards and the pointer cover no line, face, button or label, nor the walker" {
   set_time_limit(120s)
   goal = each(crossing_from(west_flag), Goal.stand(Spot { x: -2, y: -4 }, :mountain))
   tab = start_dare(501, goal, Spot { x: 140, y: -120 })
@@ -90,6 +106,10 @@ test "the longest cards cover no line, face, button or label, nor the walker" {
     others =
       tab.bounding_boxes(css(".hem, .field button, .tally, .situation")) + faces_and_walker(tab)
     expect others.filter(other => other.overlaps(card)) == []
+    for pointer in pointer_boxes(tab) {
+      expect (others + [card]).filter(other => other.overlaps(pointer)) == []
+    }
+
     expect not tab.overflows_horizontally(css(".dare"))
   }
 }

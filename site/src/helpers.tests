@@ -1,5 +1,6 @@
 import json
 import test_tabs { BrowserTab, css, open_blank_tab, wait }
+import ./rules/country { Country }
 import ./rules/dare { Dare, Ribbon }
 import ./rules/goal { Goal }
 import ./rules/keepsake { Journey, dare_records }
@@ -30,6 +31,7 @@ pub fn ribbons_before(number: Int) -> List<Ribbon> {
 
 // Starts from a save in which this dare is open.
 pub fn start_dare(number: Int, goal: Goal, walker: Spot) -> BrowserTab {
+  expect goal.suits(Country())
   tab = open_game()
   records = dare_records(Dare { number, swaps: 0, goal }, ribbons_before(number))
   tab.store(:local, "dares", "\{\"records\":{json.encode(records)}\}")

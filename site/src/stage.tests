@@ -1,6 +1,8 @@
 import test_tabs { BrowserTab, TestColor, css, wait }
 import ./art/marks { Dye }
-import ./helpers { open_game, start_game }
+import ./helpers { open_game, start_dare, start_game }
+import ./rules/goal { crossing_from }
+import ./rules/spot { Spot, home }
 
 with test_tabs
 
@@ -19,7 +21,9 @@ fn dye_near(tab: BrowserTab, x: F64, y: F64, spacing: F64 = 7.0) -> Dye? {
 
 test "the first rope dyes the wood for bees and the lake for snakes, and puts up a mountain" {
   set_time_limit(120s)
-  tab = start_game()
+
+  // The flag is underfoot, so that no pointer hides the lake.
+  tab = start_dare(1, :stand(home, :hay), home)
   expect dye_near(tab, 450, 290) == :cobalt and dye_near(tab, 140, 300) != :madder
   wait(2500ms)
   tab.press("space")
@@ -43,6 +47,27 @@ test "the gold rope is drawn at the walker's feet when it's time to be off the g
   expect dye_near(tab, 274, 225, spacing: 1) == :gold
   wait(200ms)
   expect dye_near(tab, 274, 287, spacing: 1) == :gold
+}
+
+test "either flag of a crossing is printed where it stands, and there's then no pointer" {
+  set_time_limit(120s)
+  tab = start_dare(3, crossing_from(Spot { x: -18, y: 44 }), Spot { x: each(-17, 3), y: 44 })
+  wait(200ms)
+  expect dye_near(tab, 395, 218, spacing: 2) == :madder
+  expect dye_near(tab, 229, 242, spacing: 1) != :night
+}
+
+test "a pointer beside the walker shows the way to a flag that's out of sight" {
+  set_time_limit(120s)
+  (walker_x, side) = each((-7, 1.0), (-9, -1.0))
+  tab = start_dare(3, crossing_from(Spot { x: -18, y: 44 }), Spot { x: walker_x, y: 44 })
+  wait(200ms)
+  middle = 341.0 + 112.0 * side
+
+  // The arrow is wider at its head than at its tail.
+  expect dye_near(tab, middle + 4.0 * side, 255, spacing: 0.5) == :gold
+  expect dye_near(tab, middle - 8.0 * side, 255, spacing: 0.5) == :night
+  expect dye_near(tab, 395, 218, spacing: 2) != :madder
 }
 
 // With reduced motion, a game that isn't moving always gives the same picture.

@@ -1,5 +1,5 @@
 // The small pictures that aren't words. Like a motif, each stands on y = 92 in a square of 100.
-import ./marks { Mark, disc, oval }
+import ./marks { Mark, disc, oval, spikes }
 import ./motifs { motif }
 
 pub type Piece =
@@ -12,6 +12,8 @@ pub type Piece =
   | calabash
   | crag
   | cloud
+  | flag
+  | pointer
 
 const legs: List<Mark> = [:band(:bark, 5, "M44 74V89H40M57 74V89H62")]
 
@@ -62,6 +64,20 @@ pub fn Piece.marks(self) -> List<Mark> {
       ),
       :line(:indigo, "M24 80C18 62 40 58 40 72Q38 80 32 75M54 78C46 56 70 52 68 68Q66 75 60 70"),
       :dots(:cream, "M74 81Q92 84 88 70"),
+    ]
+    :flag => [
+      :shape(:madder, "M13 9Q34 2 54 9T97 9L82 31L97 53Q76 60 54 53T13 53Z"),
+      :dots(:cream, "M22 14Q36 10 53 15T84 18M22 45Q36 41 53 46T85 49"),
+      :shape(:gold, spikes(47, 30, 10, 17, 10)),
+      :shape(:night, disc(47, 30, 5)),
+      :band(:gold, 2.5, "M12 92V8"),
+      :shape(:gold, disc(12, 6, 5)),
+    ]
+    // This points east.
+    :pointer => [
+      :shape(:night, disc(50, 50, 49)),
+      :patch(:gold, "M12 40H50V20L93 50L50 80V60H12L20 50Z"),
+      :patch(:madder, disc(64, 50, 7)),
     ]
     :crag => [
       :shape(:indigo, "M2 92L20 52L26 54L34 8H66L72 44L78 42L98 92Z"),

@@ -20,7 +20,9 @@ pub type Stamps {
 pub fn Stamps.new(pixels: F64) -> Stamps {
   Stamps {
     motifs: Word.all.map(word => cut_motif(word, pixels * 1.2)),
-    pieces: Piece.all.map(piece => cut_piece(piece, pixels * 1.6)),
+    pieces: Piece.all.map(
+      piece => cut_piece(piece, pixels * (if piece == :flag { 2.5 } else { 1.6 }))
+    ),
     fillers: List.filled_by(
       Word.all.size * filler_variants,
       i => cut_filler(Word.all[i / filler_variants], i, pixels),

@@ -39,6 +39,11 @@ pub fn middle_of(spot: Spot) -> Point { vec2(F64(spot.x), F64(spot.y)) }
 
 pub fn Lens.horizon_row(self) -> F64 { @focus.y - @sight }
 
+// Things grow from 0 to 1 as they come over the horizon.
+pub fn Lens.risen(self, spot: Spot) -> F64 {
+  ((F64(spot.y) - @horizon_row()) / 1.6).clamp(0.0, 1.0)
+}
+
 // How many pixels wide a pace is in this row.
 pub fn Lens.pace_at(self, row: F64) -> F64 {
   @pace * (1.0 + 0.42 * max(row - @focus.y, -@sight) / @sight)

@@ -6,6 +6,7 @@ import ../art/stamps { Stamps }
 import ../rules/game { Event, Game }
 import ../rules/words { Rope }
 import ./cloth
+import ./flags
 import ./flourishes { Bursts }
 import ./frame { Frame }
 import ./girls { Portrait }
@@ -68,7 +69,9 @@ pub fn Scene.draw(self, pen: Pen, game: Game) {
   things.draw(frame, words, @bursts)
   flourishes.draw_bursts(frame, @bursts)
 
+  flags.draw(frame, game)
   flourishes.draw_cue(frame, game)
+  flags.draw_pointer(frame, game)
   for rope in Rope.all {
     if not is_in_front(game, rope) { @aims.draw_rope(frame, game, rope) }
   }

@@ -34,9 +34,7 @@ fn spring(progress: F64) -> F64 {
 fn draw_thing(frame: Frame, spot: Spot, word: Word, growth: F64 = 1.0, lift: F64 = 0.0) {
   place = middle_of(spot) + vec2(0.0, 0.32)
   pace = frame.lens.pace_at(place.y)
-
-  // Things grow as they come over the horizon.
-  risen = ((F64(spot.y) - frame.lens.horizon_row()) / 1.6).clamp(0.0, 1.0)
+  risen = frame.lens.risen(spot)
   if risen * growth <= 0.0 { return }
 
   (shift, lean) = fidget(frame, word, F64((spot.x + 2 * spot.y).floor_mod(8)) / 8.0)
