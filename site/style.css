@@ -433,6 +433,54 @@ dialog {
   flex: none;
 }
 
+.open-dare {
+  display: flex;
+  flex-wrap: wrap;
+  align-items: center;
+  gap: 0.8rem;
+}
+
+.ribbons {
+  flex: none;
+  max-height: min(14rem, 45vh);
+  overflow-y: auto;
+}
+
+/* A row has twelve, which a narrow book folds in two or three. */
+.ribbons ul {
+  display: grid;
+  grid-template-columns: repeat(12, minmax(0, 1fr));
+  gap: 6px;
+  margin: 0;
+  padding: 0 0 6px;
+  list-style: none;
+}
+
+@media (max-width: 760px) {
+  .ribbons ul { grid-template-columns: repeat(6, minmax(0, 1fr)); }
+}
+
+@media (max-width: 440px) {
+  .ribbons ul { grid-template-columns: repeat(4, minmax(0, 1fr)); }
+}
+
+.ribbon {
+  display: grid;
+  justify-items: center;
+  margin: 0;
+  padding: 6px 0 14px;
+  border-inline: 3px solid var(--gold);
+  background: var(--madder);
+  color: var(--cream);
+  font-size: 0.85rem;
+  font-weight: 800;
+  clip-path: polygon(0 0, 100% 0, 100% 100%, 50% calc(100% - 12px), 0 100%);
+}
+
+.ribbon .motif {
+  outline: 2px solid var(--cream);
+}
+
 .families {
   display: grid;
   grid-template-columns: repeat(auto-fill, minmax(min(19rem, 100%), 1fr));

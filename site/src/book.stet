@@ -1,9 +1,13 @@
-// The sample book, which has a swatch of everything that the walker has stood on.
+// The sample book, which has a swatch of everything that the walker has stood on, and a ribbon
+// for each dare that they've won.
 import browser
 import widgets/dialog
 import ./art/stamps { print_swatch }
+import ./card { Badge, DareCard }
 import ./rules/words { Word, families }
 import ./session
+
+const ribbons_in_row = 12
 
 pub live progress = "{session.game.found.size} of {Word.all.size}"
 
@@ -22,6 +26,11 @@ pub view SampleBook() {
       </div>
       <button class="go" autofocus on.click={session.play()}>"Close"</button>
     </header>
+    <div class="open-dare">
+      <DareCard/>
+      <button on.click={session.swap_dare()}>"Another dare"</button>
+    </div>
+    <Ribbons/>
     <div class="families">
       for i, family in families key i {
         <ol>
@@ -34,6 +43,26 @@ pub view SampleBook() {
       <button on.click={await offer_fresh_start()}>"Start afresh"</button>
     </footer>
   </dialog.Dialog>
+}
+
+// The newest come first. There's no end to them, so a long list draws only the rows that show.
+view Ribbons() {
+  live ribbons = session.game.ribbons.reversed()
+
+  <h3>{@ribbons.size.with_noun("ribbon", "ribbons")}</h3>
+  if @ribbons.is_empty() {
+    <p>"Win a dare to get your first."</p>
+  } else {
+    <div class="ribbons" role="group" aria-label="Ribbons" tabindex="0">
+      for i, row in @ribbons.chunks(ribbons_in_row) key i row_height 90 {
+        <ul>
+          for ribbon in row {
+            <li class="ribbon"><Badge word={ribbon.word}/>{ribbon.number}</li>
+          }
+        </ul>
+      }
+    </div>
+  }
 }
 
 view Swatch(word: Word) {
@@ -55,7 +84,7 @@ view Swatch(word: Word) {
 fn offer_fresh_start() {
   is_sure = await dialog.confirm(
     "Start on a fresh cloth?",
-    detail: "The country goes back to how it was first printed, and your swatches and best run are forgotten.",
+    detail: "The country goes back to how it was first printed, and your swatches, ribbons and best run are forgotten.",
     accept: "Forget it all",
     is_destructive: true,
   )

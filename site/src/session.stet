@@ -27,6 +27,10 @@ fn load_game() {
   @games_loaded += 1
 }
 
+fn catch_up() {
+  if album.is_stale { load_game() }
+}
+
 task open_album {
   await until album.is_ready
   load_game()
@@ -40,7 +44,7 @@ task give_way_to_another_tab {
 }
 
 pub fn play() {
-  if album.is_stale { load_game() }
+  catch_up()
   @steering.forget_tap()
   @phase = :playing
   sound.wake()
@@ -60,6 +64,22 @@ fn stop_listening() {
 pub fn open_book() {
   stop_listening()
   @phase = :reading
+}
+
+pub fn swap_dare() {
+  catch_up()
+  @game.swap_dare()
+  album.keep_dare(@game)
+}
+
+// The book can be left open while another tab plays.
+task refresh_book_on_return {
+  run while @phase == :reading
+
+  loop {
+    await Window.wait_for(["focus", "visibilitychange"])
+    catch_up()
+  }
 }
 
 pub fn start_afresh() {
