@@ -1,8 +1,11 @@
 import test_tabs { BrowserTab, TestColor, css, wait }
+import vectors { vec2 }
 import ./art/marks { Dye }
-import ./helpers { open_game, start_dare, start_game }
+import ./helpers { clear_three_ropes, open_game, start_dare, start_game }
 import ./rules/goal { crossing_from }
 import ./rules/spot { Spot, home }
+import ./scene/girls { on_screen }
+import ./scene/lens { Lens }
 
 with test_tabs
 
@@ -68,6 +71,17 @@ test "a pointer beside the walker shows the way to a flag that's out of sight" {
   expect dye_near(tab, middle + 4.0 * side, 255, spacing: 0.5) == :gold
   expect dye_near(tab, middle - 8.0 * side, 255, spacing: 0.5) == :night
   expect dye_near(tab, 395, 218, spacing: 2) != :madder
+}
+
+test "the girls are starry-eyed for two seconds after a win" {
+  set_time_limit(200s)
+  tab = start_dare(1, :stand(home, :tray), home)
+  eye = on_screen(Lens(682, 420, vec2(0.0, 0.0)), :western, vec2(119.0, 109.0))
+  expect dye_near(tab, eye.x, eye.y, spacing: 1) != :gold
+  clear_three_ropes(tab)
+  expect dye_near(tab, eye.x, eye.y, spacing: 1) == :gold
+  wait(2s)
+  expect dye_near(tab, eye.x, eye.y, spacing: 1) != :gold
 }
 
 // With reduced motion, a game that isn't moving always gives the same picture.

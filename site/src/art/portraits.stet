@@ -1,7 +1,7 @@
 // The two girls. Each is drawn facing right, on a sheet that's 300 wide and 520 tall.
 import browser
 import ../rules/words { Word }
-import ./marks { Dye, Mark, disc, oval, petals }
+import ./marks { Dye, Mark, disc, oval, petals, spikes }
 import ./motifs { motif }
 import ./press { Pen, crackle, print, print_off_register }
 import ./stamps { print_square }
@@ -15,7 +15,7 @@ pub table Girl | skin: Dye | dress: Dye | trim: Dye | pattern: Word {
   eastern      | :umber    | :teal      | :orange   | :bees
 }
 
-pub type Face = smiling | singing | giggling
+pub type Face = smiling | singing | giggling | cheering
 
 const dress = "M100 176Q130 168 160 176L166 250Q250 330 292 515H-10Q10 330 94 250Z"
 
@@ -122,6 +122,12 @@ fn expression(face: Face) -> List<Mark> {
       :shape(:wine, "M118 134Q140 139 162 132Q158 158 140 158Q124 158 118 134Z"),
       :patch(:cream, "M122 137Q140 141 159 135L157 142Q140 147 124 143Z"),
       :patch(:rose, oval(140, 153, 8, 3.5)),
+    ]
+    :cheering => [
+      :shape(:gold, spikes(119, 109, 8, 16, 5) + spikes(161, 108, 8, 16, 5)),
+      :shape(:wine, "M120 135Q140 141 161 133Q160 162 141 162Q122 162 120 135Z"),
+      :patch(:cream, "M124 138Q140 143 158 136L157 143Q140 148 125 144Z"),
+      :patch(:rose, oval(141, 156, 8, 4)),
     ]
   }
 }

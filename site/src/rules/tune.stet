@@ -9,6 +9,7 @@ pub table Voice | seconds: F64 | loudness: F64 | bend: F64 {
   drum          | 0.22         | 0.4           | 0.45
   bell          | 0.07         | 0.035         | 1.0
   giggle        | 0.13         | 0.13          | 1.3
+  cheer         | 0.8          | 0.09          | 1.02
 }
 
 // `pitch` is in semitones above middle C, and `delay` is in seconds.
@@ -45,8 +46,21 @@ pub fn notes_for(event: Event, rope: Rope, streak: Int) -> List<Note> {
       pitch: 22 - i + 4 * (i % 2),
       delay: 0.1 * F64(i),
     })
+    :won(_) => cheer(key)
     else => []
   }
+}
+
+// "Hip, hip, hooray!" climbs in three long chords, where a giggle tumbles down in short notes.
+fn cheer(key: Int) -> List<Note> {
+  var notes = List<Note>()
+  for (root, delay) in [(7, 0.0), (12, 0.18), (19, 0.42)] {
+    for step in [0, 4, 7] {
+      notes.push(Note { voice: :cheer, pitch: key + root + step, delay })
+    }
+  }
+
+  notes
 }
 
 // The drum beats four times in a pass, and the rope comes on the fourth.

@@ -1,9 +1,9 @@
-// What flies about for a moment: bursts of dye, giggles, and the cue to hop.
+// What flies about for a moment: bursts of dye, giggles, cheers, and the cue to hop.
 import browser
 import math { tau }
 import vectors { vec2 }
 import ../art/looks { ground }
-import ../art/marks { Dye }
+import ../art/marks { Dye, spikes }
 import ../art/portraits { Girl }
 import ../art/press { fill, stroke }
 import ../rules/game { Event, Game, shout_ms }
@@ -16,6 +16,7 @@ import ./ropes { dyes }
 import ./walker
 
 const burst_seconds = 0.55
+const cheer_seconds = 2.0
 
 // The ring starts to close this long before the rope comes.
 const cue_ms = 1000
@@ -87,6 +88,35 @@ pub fn draw_shouts(frame: Frame, game: Game) {
         :rose,
       )
     }
+  }
+}
+
+// A trip cuts a cheer short, so that the girls never do both at once.
+pub fn advance_cheer(edit seconds_left: F64, seconds: F64, events: [Event]) {
+  seconds_left = max(seconds_left - seconds, 0.0)
+  for event in events {
+    if event is :won(_) { seconds_left = cheer_seconds }
+    if event == :tripped { seconds_left = 0.0 }
+  }
+}
+
+// Stars wheel round each girl's head. It's all in the sky, since the ropes don't wait.
+pub fn draw_cheer(frame: Frame) {
+  size = stature(frame.lens)
+  star = Path2D(spikes(0, 0, 8, 18, 5))
+  for girl in Girl.all {
+    for i in 0..9 {
+      angle = tau * F64(i) / 9.0 + 1.5 * frame.seconds
+      on_sheet = vec2(132.0, 100.0) + vec2(angle.cos(), angle.sin()) * 98.0
+      frame.placed(on_screen(frame.lens, girl, on_sheet), vec2(size, size), angle, () => {
+        stroke(frame.pen, star, :ink, 6)
+        fill(frame.pen, star, [Dye.gold, :madder, :leaf][i % 3])
+      })
+    }
+
+    // One shouts above the other, since on a phone they're close enough to overlap.
+    on_sheet = vec2(335.0, if girl == :western { 190.0 } else { 250.0 })
+    shout(frame, "Hooray!", on_screen(frame.lens, girl, on_sheet), 48.0 * size, :gold)
   }
 }
 

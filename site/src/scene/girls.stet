@@ -51,21 +51,23 @@ pub fn hand(game: Game, rope: Rope) -> Point {
   vec2(250.0 + 16.0 * angle.sin(), 205.0 + 50.0 * angle.cos())
 }
 
-pub fn Portrait.draw(self, frame: Frame, game: Game) {
+pub fn Portrait.draw(self, frame: Frame, game: Game, is_cheering: Bool) {
   size = stature(frame.lens)
   scale = vec2(if @girl == :western { size } else { -size }, size)
   frame.placed(on_screen(frame.lens, @girl, vec2(0.0, 0.0)), scale, 0.0, () => {
     draw_arm(frame.pen, @girl, vec2(160.0, 190.0), hand(game, :back))
     frame.pen.draw_image(@body, 0, 0, sheet_width, sheet_height)
-    @draw_head(frame, game)
+    @draw_head(frame, game, is_cheering)
     draw_arm(frame.pen, @girl, vec2(104.0, 196.0), hand(game, :onward))
   })
 }
 
-fn Portrait.draw_head(self, frame: Frame, game: Game) {
+fn Portrait.draw_head(self, frame: Frame, game: Game, is_cheering: Bool) {
   is_giggling = game.giggle.is_running()
   face: Face = if is_giggling {
     :giggling
+  } else if is_cheering {
+    :cheering
   } else if game.world.tick % 8 >= 3 {
     :singing
   } else {

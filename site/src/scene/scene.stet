@@ -27,6 +27,8 @@ pub type Scene {
   focus: Point,
   aims: Aims,
   bursts: Bursts = Map(),
+  // How many seconds the girls have left to cheer.
+  cheer: F64 = 0.0,
   poise: Poise = Poise {},
   seconds: F64 = 0.0,
 }
@@ -47,6 +49,7 @@ pub fn Scene.new(screen: Screen, game: Game) -> Scene {
 pub fn Scene.advance(edit self, seconds: F64, game: Game, events: [Event], is_calm: Bool) {
   if not is_calm { @seconds += seconds }
   flourishes.advance_bursts(edit @bursts, seconds, if is_calm { [] } else { events })
+  flourishes.advance_cheer(edit @cheer, seconds, events)
   @aims.advance(seconds, game)
   @poise.advance(seconds, game)
   @focus = @focus.mix(walker.place(game), 1.0 - (-6.0 * seconds).exp())
@@ -60,7 +63,7 @@ pub fn Scene.draw(self, pen: Pen, game: Game) {
   pen.line_join = :round
 
   sky.draw(frame, @backdrop)
-  for portrait in @portraits { portrait.draw(frame, game) }
+  for portrait in @portraits { portrait.draw(frame, game, @cheer > 0.0) }
   sky.draw_low_clouds(frame)
 
   words = cloth.in_sight(lens, game.world.country)
@@ -81,5 +84,6 @@ pub fn Scene.draw(self, pen: Pen, game: Game) {
     if is_in_front(game, rope) { @aims.draw_rope(frame, game, rope) }
   }
 
+  if @cheer > 0.0 { flourishes.draw_cheer(frame) }
   flourishes.draw_shouts(frame, game)
 }
