@@ -52,6 +52,26 @@ test "the gold rope is drawn at the walker's feet when it's time to be off the g
   expect dye_near(tab, 274, 287, spacing: 1) == :gold
 }
 
+// The second rope's ground begins two and a half paces west of the walker.
+test "the white rope's outline is in a white that nothing else on the cloth has" {
+  set_time_limit(120s)
+  tab = start_game()
+  wait(2500ms)
+  expect chalk_at_western_edge(tab) == 0
+  tab.press("space")
+  wait(1600ms)
+  expect chalk_at_western_edge(tab) >= 4
+}
+
+fn chalk_at_western_edge(tab: BrowserTab) -> Int {
+  lens = Lens(682, 420, vec2(0.0, 0.0))
+  List
+    .filled_by(10, i => lens.project(vec2(-2.5, 0.1 * F64(i))))
+    .count(
+      at => tab.color_at(css("#stage"), at.x, at.y) == TestColor { r: 255, g: 255, b: 255, a: 255 }
+    )
+}
+
 test "either flag of a crossing is printed where it stands, and there's then no pointer" {
   set_time_limit(120s)
   tab = start_dare(3, crossing_from(Spot { x: -18, y: 44 }), Spot { x: each(-17, 3), y: 44 })

@@ -7,6 +7,7 @@ pub table Dye | color: Literal {
   indigo      | "#2c2f86"
   cobalt      | "#1f62b4"
   sky         | "#93c6e0"
+  chalk       | "#ffffff"
   cream       | "#f8ecd0"
   sand        | "#efcf8a"
   gold        | "#f9c834"

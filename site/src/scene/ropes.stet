@@ -130,8 +130,18 @@ pub fn Aims.draw_chalk(self, frame: Frame, game: Game) {
 
   frame.pen.save()
   frame.pen.global_alpha = min(game.smooth_tick() / 8.0, 1.0)
-  frame.pen.set_line_dash([10.0, 12.0])
-  stroke(frame.pen, outline, :ink, 7)
-  stroke(frame.pen, outline, dyes(rope).0, 4)
+  if rope == :onward {
+    frame.pen.set_line_dash([10.0, 12.0])
+    stroke(frame.pen, outline, :ink, 7)
+    stroke(frame.pen, outline, :gold, 4)
+  } else {
+    // The seams are small cream dots on ink, so these are long, broad and white, on blue.
+    pace = frame.lens.pace
+    frame.pen.set_line_dash([0.42 * pace, 0.4 * pace])
+    stroke(frame.pen, outline, :ink, 0.32 * pace)
+    stroke(frame.pen, outline, :cobalt, 0.27 * pace)
+    stroke(frame.pen, outline, :chalk, 0.16 * pace)
+  }
+
   frame.pen.restore()
 }

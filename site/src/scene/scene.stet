@@ -68,8 +68,8 @@ pub fn Scene.draw(self, pen: Pen, game: Game) {
 
   words = cloth.in_sight(lens, game.world.country)
   cloth.draw(frame, words)
-  @aims.draw_chalk(frame, game)
   things.draw(frame, words, @bursts)
+  @aims.draw_chalk(frame, game)
   flourishes.draw_bursts(frame, @bursts)
 
   flags.draw(frame, game)
