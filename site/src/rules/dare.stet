@@ -19,6 +19,9 @@ pub type Attempt = untried | under_way(finish: Spot) | ended(Mishap)
 pub data Dare { number: Int, swaps: Int, goal: Goal, attempt: Attempt = :untried }
 
 pub fn set_dare(number: Int, world: World, found: Set<Word>) -> Dare {
+  claim result.number == number and result.attempt == :untried
+  claim result.goal.is_well_chosen(number, world.walker, world.country, found, none)
+
   goal = choose_goal(number, world.walker, world.country, found, none, number)
   Dare { number, swaps: 0, goal }
 }

@@ -1,5 +1,6 @@
 // The world in time: walking, hopping, tripping, and the words and ribbons that the walker has won.
-import ./dare { Dare, Ribbon, set_dare }
+import ./dare { Attempt, Dare, Ribbon, set_dare }
+import ./goal { is_bay }
 import ./spot { Spot, Way }
 import ./swath { aimed_tick, first_sweeping_tick, ticks_in_pass }
 import ./tempo { tick_ms }
@@ -63,6 +64,12 @@ pub type Game {
 }
   // The book has whatever the walker is standing on.
   claim @found.has(@world.country.word_at(@world.walker)) and @found.has(@world.companion)
+  // No number has two ribbons, and the open dare has none.
+  claim every later in 0..@ribbons.size {
+    @ribbons[later].number < @dare.number
+      and every earlier in 0..later { @ribbons[earlier].number < @ribbons[later].number }
+  }
+  claim @dare.goal.is_possible(@world.country)
   claim @streak >= 0
   claim 0 <= @since_tick_ms < longest_tick_ms
   claim @giggle.left() <= giggle_ms and @stride.left() <= 240
@@ -73,16 +80,24 @@ pub type Game {
       and (@world.has_passed or @world.tick * shortest_tick_ms + @head_start_ms() < ms)
   }
 
-// The dare that was `left_open` stays open, if it's the one that follows these ribbons.
+// The dare that was `left_open` stays open, if it follows these ribbons and can be won.
 pub fn Game.new(
   take world: World,
   found: [Word],
   take ribbons: List<Ribbon> = [],
   left_open: Dare? = none,
 ) -> Game {
+  proved require every later in 0..ribbons.size {
+    every earlier in 0..later { ribbons[earlier].number < ribbons[later].number }
+  }
+
+  claim result.ribbons == old ribbons and result.dare.attempt is not :under_way(_)
+
   book = Set.of(found + [world.companion, world.country.word_at(world.walker)])
   number = (ribbons.last()?.number else 0) + 1
-  var dare = if left_open is some(open) and open.number == number {
+  var dare = if left_open is some(open)
+      and open.number == number
+      and open.goal.suits(world.country) {
     open
   } else {
     set_dare(number, world, book)
@@ -139,6 +154,7 @@ pub fn Game.advance(edit self, ms: FrameMs, ways: [Way]) -> List<Event> {
   claim @has_judged_fairly(old self, ms)
   claim @has_walked(old self, ms, ways)
   claim @has_moved_on(old self, ms, ways)
+  claim @has_dared_fairly(old self, ms)
   claim @has_reported(old self, result)
   claim every word in old @found { @found.has(word) }
 
@@ -149,6 +165,7 @@ pub fn Game.advance(edit self, ms: FrameMs, ways: [Way]) -> List<Event> {
     invariant @has_judged_fairly(old self, spent) and @flight.left() <= (old @flight).left()
     invariant @has_walked(old self, spent, ways)
     invariant @has_moved_on(old self, spent, ways)
+    invariant @has_dared_fairly(old self, spent)
 
     spec before = self
     @pass_millisecond(ways, edit events)
@@ -162,6 +179,7 @@ pub fn Game.advance(edit self, ms: FrameMs, ways: [Way]) -> List<Event> {
 fn Game.pass_millisecond(edit self, ways: [Way], edit events: List<Event>) {
   claim @follows(old self, 1)
   claim @has_kept_tempo(old self)
+  claim @dare == old @dare and @ribbons == old @ribbons
   claim @has_judged_fairly(old self, 1) and @flight.left() <= (old @flight).left()
   claim @has_walked(old self, 1, ways)
   claim @has_moved_on(old self, 1, ways)

@@ -93,7 +93,7 @@ fn parse_ribbon(key: Str, name: Str) -> Ribbon? {
   Ribbon { number, word: try Word.from_name(name) }
 }
 
-fn dare_in(records: Map<Text, Text>, country: Country) -> Dare? {
+fn dare_in(records: Map<Text, Text>) -> Dare? {
   saved = try json.try_decode<SavedDare>(try records.get("dare"))
   flag = try plausible_spot(saved.x, saved.y)
   goal = if saved.word is some(name) {
@@ -102,7 +102,6 @@ fn dare_in(records: Map<Text, Text>, country: Country) -> Dare? {
     crossing_from(flag)
   }
 
-  if not goal.suits(country) { return none }
   Dare {
     number: saved.number,
     swaps: try i32.of(saved.swaps),
@@ -167,7 +166,7 @@ pub fn restore(journey: Journey, records: Map<Text, Text>, spare: Map<Text, Text
   companion = if named.rime == Word.boat.rime { named } else { Word.boat }
   world = World(country, plausible_spot(journey.x, journey.y) else home, companion)
   by_number = Map.of(ribbons_in(spare) + ribbons_in(records), ribbon => (ribbon.number, ribbon))
-  dares = [dare_in(records, world.country), dare_in(spare, world.country)].filter_map(dare => dare)
+  dares = [dare_in(records), dare_in(spare)].filter_map(dare => dare)
   Game(
     world,
     journey.found.filter_map(name => Word.from_name(name)),

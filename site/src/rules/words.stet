@@ -83,7 +83,7 @@ fn along_ring(word: Word, steps: Int) -> Word {
 
 // What this becomes when a rope brushes it.
 pub fn Word.rhyme(self, rope: Rope) -> Word {
-  claim result != self
+  claim result != self and result.rime == @rime
 
   match rope {
     :onward => next_rhymes[Int(self)]
