@@ -242,3 +242,26 @@ test "a ribbon that's won while storage is full is saved once there's room" {
   tab.click("Jump in")
   expect card.starts_with("Dare 2 ") and text_of(tab, ".dare") == card
 }
+
+test "two tabs that can't save both win dare 1 at once, and it has one ribbon" {
+  set_time_limit(300s)
+  tabs = [start_dare(1, :stand(home, :tray), home), open_game()]
+  tabs[0].reload()
+  for tab in tabs { tab.set_storage_full(true) }
+  for tab in tabs { tab.click("Jump in") }
+  for gap in [2500ms, 2900ms, 2600ms] {
+    wait(gap)
+    for tab in tabs { tab.press("space") }
+  }
+
+  wait(300ms)
+  for tab in tabs { expect text_of(tab, ".dare .number") == "Dare 2" }
+  for tab in tabs { tab.set_storage_full(false) }
+  wait(1100ms)
+  for tab in tabs {
+    tab.reload()
+    tab.click("Jump in")
+    tab.click(css(".tools button:first-child"))
+    expect text_of(tab, ".dare .number, .book h3, .ribbon") == "Dare 2|1 ribbon|1"
+  }
+}

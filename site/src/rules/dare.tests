@@ -2,7 +2,6 @@ import random
 import ./game { Event, Game }
 import ./goal { crossing_from }
 import ./spot { Way, home }
-import ./words { families }
 
 fn ribbons_up_to(last: Int) -> List<Ribbon> {
   List.filled_by(last, i => Ribbon { number: i + 1, word: :cat })
@@ -90,13 +89,16 @@ test "being beside the flag wins nothing, and stepping onto it wins at once" {
 test "someone who stays on the flag and jumps cleanly wins the hardest dare within 32 ropes" {
   set_time_limit(120s)
   (flag, family_size) = each((Spot { x: -2, y: -4 }, 2), (Spot { x: 5, y: -5 }, 3), (home, 4))
+  hopping = each(Hopping.early, Hopping.late)
   family = Word.all.filter(word => word.is_in_family_of(Country().word_at(flag)))
   expect family.size == family_size
   for word in family {
     for ropes_gone in 0..8 {
       var game = game_with(7, :stand(flag, word), flag)
       for _ in 0..ropes_gone { stay_for_a_rope(edit game, hopping: :not_at_all) }
-      for _ in 0..32 { stay_for_a_rope(edit game) }
+
+      // A rope that was already passing when they arrived would be the 32nd.
+      for _ in 0..31 { stay_for_a_rope(edit game, hopping: hopping) }
       expect game.ribbons[6..] == [Ribbon { number: 7, word }]
     }
   }

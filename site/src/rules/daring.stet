@@ -98,3 +98,27 @@ pub spec fn Game.has_dared_fairly(self, before: Game, ms: Int) -> Bool {
     @has_same_dare(before) and (ms == 0 or not @has_earned_ribbon())
   }
 }
+
+// A try is under way. If the walker has got to its finish, it's only waiting for a jump to be
+// judged, which will be before they can take another step.
+pub spec fn Game.is_crossing_to(self, finish: Spot) -> Bool {
+  @dare.goal is :cross(_, _)
+    and @dare.attempt == :under_way(finish)
+    and @is_on_course()
+    and (@world.walker != finish or 0 < @ms_to_verdict() < @stride.left())
+}
+
+pub spec fn Game.ms_to_verdict(self) -> Int { grace_ms - (@underfoot_ms else grace_ms) }
+
+// Only a win, a trip or a step off the bay ends a try, and nobody walks past the finish.
+pub spec fn Game.has_kept_try(self, before: Game, ms: Int) -> Bool {
+  every finish: Spot {
+    if before.is_crossing_to(finish)
+        and @dare.number == before.dare.number
+        and not @giggle.is_running() {
+      (@is_crossing_to(finish) or not is_bay(before.world.country, @world.walker))
+        and (before.world.walker != finish
+          or (@world.walker == finish and @ms_to_verdict() == before.ms_to_verdict() - ms))
+    }
+  }
+}

@@ -155,6 +155,7 @@ pub fn Game.advance(edit self, ms: FrameMs, ways: [Way]) -> List<Event> {
   claim @has_walked(old self, ms, ways)
   claim @has_moved_on(old self, ms, ways)
   claim @has_dared_fairly(old self, ms)
+  claim @has_kept_try(old self, ms)
   claim @has_reported(old self, result)
   claim every word in old @found { @found.has(word) }
 
@@ -166,6 +167,7 @@ pub fn Game.advance(edit self, ms: FrameMs, ways: [Way]) -> List<Event> {
     invariant @has_walked(old self, spent, ways)
     invariant @has_moved_on(old self, spent, ways)
     invariant @has_dared_fairly(old self, spent)
+    invariant @has_kept_try(old self, spent)
 
     spec before = self
     @pass_millisecond(ways, edit events)

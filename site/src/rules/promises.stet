@@ -127,6 +127,46 @@ pub fn hold_a_course(edit game: Game, way: Way, moves: [Move]) {
   }
 }
 
+// Begin a try and hold toward the other flag, and you win unless you trip, whatever the land has
+// become. Each of the twenty steps may take 13 seconds.
+pub fn hold_for_the_finish(edit game: Game, finish: Spot, way: Way, moves: [Move]) {
+  proved require game.dare.attempt == :under_way(finish) and not game.giggle.is_running()
+  proved require (way == :east and game.dare.goal == :cross(game.world.walker, finish))
+    or (way == :west and game.dare.goal == :cross(finish, game.world.walker))
+  proved require every move in moves { move.ways == [way] }
+  claim if moves.sum(move => move.ms) >= 260_000 {
+    game.has_next_dare(old game) or game.giggle.is_running()
+  }
+
+  var ahead = game.world.walker.beside(way)
+  for done, move in moves {
+    spec paces_left = if way == :east {
+      finish.x - game.world.walker.x
+    } else {
+      game.world.walker.x - finish.x
+    }
+
+    spec ms_left = 260_000 - moves[..done].sum(each_move => each_move.ms)
+
+    invariant game.has_same_dare(old game) and game.is_crossing_to(finish)
+    invariant game.world.walker.y == finish.y and 0 <= paces_left <= 20
+    invariant ahead.is_beside(game.world.walker, way)
+
+    // This leaves a frame to spare for each step, and time to judge a jump at the finish.
+    invariant if paces_left == 0 {
+      game.ms_to_verdict() <= ms_left
+    } else {
+      0 < game.longest_wait(ahead) <= ms_left - 200 - 12_950 * (paces_left - 1)
+    }
+
+    if move.hops { _ = game.hop() }
+    number = game.dare.number
+    _ = game.advance(move.ms, move.ways)
+    if game.dare.number != number or game.giggle.is_running() { return }
+    ahead = game.world.walker.beside(way)
+  }
+}
+
 // Nobody is stranded. Pick any way and stand still, and it's clear when one of the next three
 // passes begins.
 pub fn wait_for_a_way(edit world: World, way: Way) {
