@@ -92,6 +92,10 @@ pub fn Game.new(
   }
 
   claim result.ribbons == old ribbons and result.dare.attempt is not :under_way(_)
+  claim result.dare.goal == left_open?.goal
+    or result.dare.goal.is_well_chosen(
+      result.dare.number, result.world.walker, result.world.country, result.found, none,
+    )
 
   book = Set.of(found + [world.companion, world.country.word_at(world.walker)])
   number = (ribbons.last()?.number else 0) + 1
