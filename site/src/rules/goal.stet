@@ -137,8 +137,6 @@ fn stands_round(walker: Spot, country: Country) -> List<Goal> {
 
   var goals = List<Goal>()
   for y in (walker.y - farthest_stand)..=(walker.y + farthest_stand) {
-    invariant every spot: Spot { spot.y >= y or lists_stands_on(spot, goals, walker, country) }
-
     for x in (walker.x - farthest_stand)..=(walker.x + farthest_stand) {
       invariant every spot: Spot {
         spot.y > y or (spot.y == y and spot.x >= x) or lists_stands_on(spot, goals, walker, country)
