@@ -193,11 +193,6 @@ fn Game.pass_millisecond(edit self, ways: [Way], edit events: List<Event>) {
   claim every word in old @found { @found.has(word) }
   claim every event in old events { events.has(event) }
 
-  spec rope = @world.swath.rope
-  prove every word: Word { word.footing == :open or word.rhyme(rope).footing == :open } by {
-    either_rope_clears_an_obstacle(word, rope)
-  }
-
   @stride.spent += 1
   @flight.spent += 1
   @giggle.spent += 1
@@ -208,6 +203,15 @@ fn Game.pass_millisecond(edit self, ways: [Way], edit events: List<Event>) {
 }
 
 fn Game.walk(edit self, ways: [Way], edit events: List<Event>) {
+  // The walker stays put only if each of these ways is blocked.
+  claim if @world.walker == old @world.walker {
+    identical(self, old self) and every way in ways {
+      every ahead: Spot {
+        if ahead.is_beside(@world.walker, way) { not @world.can_enter(ahead) }
+      }
+    }
+  }
+
   wanted = ways.first() else return
   start = @world.walker
   if @world.step(ways.first_where(way => @world.is_clear(way)) else wanted) {
@@ -223,6 +227,20 @@ fn Game.walk(edit self, ways: [Way], edit events: List<Event>) {
 
 fn Game.keep_time(edit self, edit events: List<Event>) {
   proved require not @giggle.is_running()
+
+  // The wait for a blocked way gets shorter.
+  claim every ahead: Spot {
+    if ahead.paces_to(@world.walker) == 1
+        and not @stride.is_running()
+        and not (old @world).can_enter(ahead) {
+      @longest_wait(ahead) < (old self).longest_wait(ahead)
+    }
+  }
+
+  spec rope = @world.swath.rope
+  prove every word: Word { word.footing == :open or word.rhyme(rope).footing == :open } by {
+    either_rope_clears_an_obstacle(word, rope)
+  }
 
   if @underfoot_ms is some(ms) { @underfoot_ms = ms + 1 }
   @since_tick_ms += 1
