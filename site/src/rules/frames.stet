@@ -29,6 +29,11 @@ pub spec fn Game.has_met_rope_since(self, before: Game) -> Bool {
 // A clean jump can shorten the tick that's under way, so this much of it may already be used up.
 spec fn Game.head_start_ms(self) -> Int { min(@since_tick_ms, shortest_tick_ms - 1) }
 
+// This pass has had at least so many ticks that no call has skipped.
+spec fn Game.ticks_played(self) -> Int {
+  if @is_dropping { @world.tick - aimed_tick } else { @world.tick }
+}
+
 spec fn Game.is_in_same_sweep(self, before: Game) -> Bool {
   aimed_tick <= before.world.tick <= @world.tick
 }
@@ -39,12 +44,12 @@ spec fn Game.has_kept_time(self, before: Game, ms: Int) -> Bool {
 }
 
 // Over one millisecond, outside a giggle, a tick comes just when it has lasted as long as the run
-// says.
+// says. A rope that's dropping has ticks of 40 ms at most.
 spec fn Game.has_kept_tempo(self, before: Game) -> Bool {
   lasted = before.since_tick_ms + 1
   if before.giggle.left() > 1 {
     @ticks_since(before) == 0 and @since_tick_ms == before.since_tick_ms
-  } else if lasted < tick_ms(before.streak) {
+  } else if lasted < tick_ms(before.streak) and (lasted < 40 or not before.is_dropping) {
     @ticks_since(before) == 0 and @since_tick_ms == lasted
   } else {
     @ticks_since(before) == 1 and @since_tick_ms == 0

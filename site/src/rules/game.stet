@@ -22,6 +22,10 @@ const grace_ms = 100
 // "Hop!" shows early enough that a hop is clean whether it's made at once or after a slow reaction.
 pub const shout_ms = 420
 
+// A called rope still takes the five ticks from its aim to the ground, so that the chant gives its
+// notice. None of them lasts longer than this.
+const dropping_tick_ms = 40
+
 // A hidden or busy tab gets no frames, so a longer gap than this is cut short.
 pub const longest_frame_ms = 100
 
@@ -61,6 +65,8 @@ pub type Game {
   // This counts from when a rope comes underfoot until the jump is judged.
   underfoot_ms: Int? = none,
   since_tick_ms: Int = 0,
+  // Whether this rope has been called, and has yet to touch down.
+  pub readonly is_dropping: Bool = false,
 }
   // The book has whatever the walker is standing on.
   claim @found.has(@world.country.word_at(@world.walker)) and @found.has(@world.companion)
@@ -73,11 +79,13 @@ pub type Game {
   claim @streak >= 0
   claim 0 <= @since_tick_ms < longest_tick_ms
   claim @giggle.left() <= giggle_ms and @stride.left() <= 240
-  // One jump is judged long before the next rope comes, and never during a giggle.
+  claim if @is_dropping { aimed_tick <= @world.tick < first_sweeping_tick }
+  // One jump is judged before the next rope touches down, even if that's called at once, and never
+  // during a giggle.
   claim if @underfoot_ms is some(ms) {
     0 < ms < grace_ms
       and not @giggle.is_running()
-      and (@world.has_passed or @world.tick * shortest_tick_ms + @head_start_ms() < ms)
+      and (@world.has_passed or @ticks_played() * shortest_tick_ms + @head_start_ms() < ms)
   }
 
 // The dare that was `left_open` stays open, if it follows these ribbons and can be won.
@@ -111,9 +119,14 @@ pub fn Game.new(
   Game { came_from: world.walker, found: book, dare, ribbons, world }
 }
 
+// How long the tick that's under way lasts.
+fn Game.tick_length(self) -> Int {
+  if @is_dropping { min(tick_ms(@streak), dropping_tick_ms) } else { tick_ms(@streak) }
+}
+
 // The world's tick, with the fraction of it that has gone by.
 pub fn Game.smooth_tick(self) -> F64 {
-  F64(@world.tick) + min(F64(@since_tick_ms) / F64(tick_ms(@streak)), 1.0)
+  F64(@world.tick) + min(F64(@since_tick_ms) / F64(@tick_length()), 1.0)
 }
 
 // The same, counted from the start of this rope's latest pass.
@@ -124,8 +137,16 @@ pub fn Game.rope_tick(self, rope: Rope) -> F64 {
 // How long until a rope comes underfoot, or none if this one has passed or will miss.
 pub fn Game.ms_to_rope(self) -> Int? {
   if @world.has_passed or not @world.swath.covers(@world.walker) { return none }
-  ticks = @world.swath.tick_at(@world.walker) - @world.tick
-  max(ticks * tick_ms(@streak) - @since_tick_ms, 0)
+  due = @world.swath.tick_at(@world.walker)
+  if due <= @world.tick { return 0 }
+  if not @is_dropping { return @ms_to_tick(due) }
+  @ms_to_tick(first_sweeping_tick) + (due - first_sweeping_tick) * tick_ms(@streak)
+}
+
+// This supposes that the ticks keep their length. A call or a clean jump may have left the one
+// that's under way overdue, and it then ends in the next millisecond.
+fn Game.ms_to_tick(self, tick: Int) -> Int {
+  max(@tick_length() - @since_tick_ms, 1) + (tick - @world.tick - 1) * @tick_length()
 }
 
 fn Game.can_hop(self) -> Bool {
@@ -149,6 +170,15 @@ pub fn Game.hop(edit self) -> Bool {
 
   // A coat billows, and lets its wearer down slowly.
   @flight = Timer { length: if @world.companion == :coat { 620 } else { 480 } }
+  true
+}
+
+// Calls the next rope down. Returns false if that does nothing.
+pub fn Game.call_rope(edit self) -> Bool {
+  if @giggle.is_running() or @is_dropping or @world.tick >= first_sweeping_tick { return false }
+  if @world.tick < aimed_tick { @since_tick_ms = 0 }
+  @world.fix_aim()
+  @is_dropping = true
   true
 }
 
@@ -244,10 +274,11 @@ fn Game.keep_time(edit self, edit events: List<Event>) {
 
   if @underfoot_ms is some(ms) { @underfoot_ms = ms + 1 }
   @since_tick_ms += 1
-  if @since_tick_ms >= tick_ms(@streak) {
+  if @since_tick_ms >= @tick_length() {
     @since_tick_ms = 0
     report_brushes(@world, edit events)
     if @world.turn_ropes() { @underfoot_ms = 1 }
+    if @world.tick == first_sweeping_tick { @is_dropping = false }
     events.push(:ticked(@world.tick))
     look_underfoot(@world, edit @found, edit events)
   }

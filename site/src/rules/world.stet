@@ -106,6 +106,13 @@ pub fn World.step(edit self, way: Way) -> Bool {
   true
 }
 
+// Skips what's left of the ticks in which the rope follows the walker. They brush nothing.
+pub fn World.fix_aim(edit self) {
+  claim identical(self, World { ..old self, tick: max(old @tick, aimed_tick) })
+
+  @tick = max(@tick, aimed_tick)
+}
+
 // Whether the rope will brush this spot on the next tick.
 pub fn World.is_due(self, spot: Spot) -> Bool {
   @swath.covers(spot) and @swath.tick_at(spot) == @tick + 1
