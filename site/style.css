@@ -242,6 +242,20 @@
   touch-action: none;
 }
 
+/* On an upright phone this just fits between Hop, the pointer and a toast. */
+.field .call {
+  position: absolute;
+  right: 16px;
+  bottom: 104px;
+  width: 78px;
+  height: 44px;
+  min-height: 0;
+  padding: 0;
+  border-radius: 22px;
+  font-size: 1.1rem;
+  touch-action: none;
+}
+
 @media (pointer: coarse) {
   .for-keys { display: none; }
   .for-touch { display: block; }

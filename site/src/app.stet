@@ -34,6 +34,8 @@ fn key_down(event: KeyEvent) {
   if session.phase != :playing { return }
   if event.key == " " {
     if not event.repeat { session.hop() }
+  } else if event.code == "KeyE" {
+    if not event.repeat { session.call_rope() }
   } else if event.key == "Escape" {
     session.pause()
   } else if way_for_key(event.code) is none {

@@ -114,7 +114,8 @@ test "a goat that comes to a lake is told to wait" {
   wait(800ms)
   tab.key_down("right")
   wait(1200ms)
-  expect text_of(tab, ".situation") == "Wait for a rope to change the lake. 5 east of home"
+  expect text_of(tab, ".situation")
+    == "Wait for a rope to change the lake, or call one. 5 east of home"
   tab.key_up("right")
   tab.press("left")
   wait(100ms)

@@ -113,7 +113,7 @@ fn expect_legible(tab: BrowserTab, line_count: Int) {
     expect letters.size == line_count
     for box in letters { expect min(box.width, box.height) >= 10.0 }
 
-    boxes = tab.bounding_boxes(css(".hem li, .tally, .dare, .situation, .tools, .hop"))
+    boxes = tab.bounding_boxes(css(".hem li, .tally, .dare, .situation, .tools, .call, .hop"))
     for i, box in boxes {
       expect box.x >= 0.0 and box.x + box.width <= F64(width)
       expect box.y >= 0.0 and box.y + box.height <= F64(height)

@@ -113,3 +113,34 @@ test "the longest cards and the pointer cover no line, face, button or label, no
     expect not tab.overflows_horizontally(css(".dare"))
   }
 }
+
+// A mountain makes the longest label, and a fountain the longest toast.
+test "the call button covers no other button or label, nor the pointer or the walker" {
+  set_time_limit(200s)
+  tab = start_dare(501, crossing_from(west_flag), Spot { x: -1, y: -4 })
+  tab.key_down("left")
+  wait(1s)
+  expect tab.has_text(css(".situation"), "change the mountain, or call one.")
+  expect_call_button_clear(tab)
+  wait(1200ms)
+  tab.press("space")
+  wait(400ms)
+  expect tab.is_visible("New swatch: fountain")
+  expect_call_button_clear(tab)
+}
+
+fn expect_call_button_clear(tab: BrowserTab) {
+  for (width, height) in [(360, 700), (800, 360), (1280, 800)] {
+    tab.resize(width, height)
+    wait(100ms)
+    call = tab.bounding_box("Now!")
+    drawn = faces_and_walker(tab) + pointer_boxes(tab)
+    others = tab.bounding_boxes(css(".hem, .field :is(button:not(.call), .label), .toast"))
+    expect (others + drawn).filter(other => other.overlaps(call)) == []
+    expect min(call.width, call.height) >= 44.0
+
+    label = tab.bounding_box(css(".situation"))
+    expect (tab.bounding_boxes(css(".field button")) + drawn).filter(box => box.overlaps(label))
+      == []
+  }
+}

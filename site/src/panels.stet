@@ -16,8 +16,11 @@ pub view Welcome() {
     </p>
     <p class="how for-keys">
       "Wander with " <kbd>"arrows"</kbd> ". Hop with " <kbd>"Space"</kbd> " as the ring closes."
+      " Call a rope down early with " <kbd>"E"</kbd> "."
     </p>
-    <p class="how for-touch">"Hold the cloth where you want to go. Tap Hop as the ring closes."</p>
+    <p class="how for-touch">
+      "Hold the cloth where you want to go. Tap Hop as the ring closes, and “Now!” to call a rope down early."
+    </p>
     <Warning/>
     <button class="go" autofocus on.click={session.play()}>
       if session.phase == :waiting { "Jump in" } else { "Carry on" }
@@ -43,7 +46,16 @@ pub view Dashboard() {
     <button aria-label="Pause" on.click={session.pause()}><Icon name={icons.pause}/></button>
   </div>
 
-  // A click would come too late, so only one that no pointer made is taken as a hop.
+  // A click would come too late, so only one that no pointer made is taken. Enter clicks again
+  // and again while it's held, which would call every rope.
+  <button
+    class="call"
+    on.pointerdown={session.call_rope()}
+    on.click={if event.click_count == 0 { session.call_rope() }}
+    on.keydown={if event.repeat and event.key == "Enter" { event.prevent_default() }}
+  >
+    "Now!"
+  </button>
   <button
     class="hop"
     on.pointerdown={session.hop()}
@@ -76,7 +88,7 @@ view Situation() {
   <div class="situation label" class.blocked={session.obstacle is not none}>
     <strong>
       if session.obstacle is some(word) {
-        "Wait for a rope to change the {word.name}."
+        "Wait for a rope to change the {word.name}, or call one."
       } else {
         {talent(@companion)}
       }

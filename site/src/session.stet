@@ -109,6 +109,10 @@ pub fn hop() {
   if @phase == :playing { _ = @game.hop() }
 }
 
+pub fn call_rope() {
+  if @phase == :playing { _ = @game.call_rope() }
+}
+
 pub fn advance(ms: FrameMs) -> List<Event> {
   if @phase != :playing { return [] }
   events = @game.advance(ms, @steering.ways_from(@game.world.walker))
