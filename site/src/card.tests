@@ -89,7 +89,7 @@ fn pointer_boxes(tab: BrowserTab) -> List<BoundingBox> {
     angle = F64(i) * tau / 16.0
     box_on(
       stage,
-      pointer_place(lens, vec2(angle.cos(), angle.sin())),
+      pointer_place(lens, vec2(angle.cos(), angle.sin()), []),
       vec2(0.5, 0.5) * (pointer_side * lens.pace),
     )
   })

@@ -52,6 +52,36 @@ test "the gold rope is drawn at the walker's feet when it's time to be off the g
   expect dye_near(tab, 274, 287, spacing: 1) == :gold
 }
 
+test "a call shows the walker shouting and the rope falling, and the cue comes with it" {
+  set_time_limit(120s)
+
+  // The rope is overhead, halfway down, on the far edge of its ground, and then underfoot.
+  rope = [(200.0, 83.0), (200.0, 132.0), (431.0, 187.0), (274.0, 287.0)]
+  tab = start_game()
+  wait(1s)
+  expect shown(tab, rope) == "rope 0"
+  tab.press("e")
+  wait(100ms)
+  expect shown(tab, rope) == "rope 1, Now!, ring"
+  wait(100ms)
+  expect shown(tab, rope) == "rope 2, Now!, Hop!"
+  wait(400ms)
+  expect shown(tab, rope) == "rope 3"
+}
+
+// Which of these places the gold rope is at, and what shows round the walker.
+fn shown(tab: BrowserTab, rope: [(F64, F64)]) -> Text {
+  var marks = List<(Text, F64, F64, Dye)>()
+  for i, (x, y) in rope { marks.push(("rope {i}", x, y, :gold)) }
+  marks.push(("Now!", 221.0, 196.0, :madder))
+  marks.push(("ring", 296.0, 303.0, :gold))
+  marks.push(("Hop!", 310.0, 328.0, :gold))
+  marks
+    .filter(((_, x, y, dye)) => dye_near(tab, x, y, spacing: 1) == dye)
+    .map(mark => mark.0)
+    .join(", ")
+}
+
 // The second rope's ground begins two and a half paces west of the walker.
 test "the white rope's outline is in a white that nothing else on the cloth has" {
   set_time_limit(120s)
@@ -91,6 +121,15 @@ test "a pointer beside the walker shows the way to a flag that's out of sight" {
   expect dye_near(tab, middle + 4.0 * side, 255, spacing: 0.5) == :gold
   expect dye_near(tab, middle - 8.0 * side, 255, spacing: 0.5) == :night
   expect dye_near(tab, 395, 218, spacing: 2) != :madder
+}
+
+test "on an upright phone, the pointer changes sides to leave a nearby garland in view" {
+  set_time_limit(120s)
+  tab = start_dare(1, :stand(home, :hay), Spot { x: -2, y: -1 })
+  tab.resize(360, 700)
+  wait(200ms)
+  expect dye_near(tab, 37, 432, spacing: 1) == :gold
+  expect dye_near(tab, 272, 450, spacing: 2) == :rose
 }
 
 test "the girls are starry-eyed for two seconds after a win" {

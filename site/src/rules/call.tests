@@ -186,6 +186,20 @@ test "at any pace and moment, a called rope is down in 200 ms, no later, and whe
   }
 }
 
+test "a called rope falls from where it was, with no leap and no going back" {
+  var play = fresh_play()
+  play.go_to(each(0, 1099, 1799, 1800, 2050))
+  var shown = play.game.smooth_tick()
+  expect play.game.call_rope()
+  while play.touchdowns.is_empty() {
+    play.pass()
+    expect 0.0 <= play.game.smooth_tick() - shown < 1.2
+    shown = play.game.smooth_tick()
+  }
+
+  expect shown == F64(first_sweeping_tick)
+}
+
 // The walker backs away to the last row that the rope sweeps, so the next turn begins before their
 // jump is judged.
 test "a rope that's called before the last is judged has a verdict of its own" {

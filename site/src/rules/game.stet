@@ -26,6 +26,9 @@ pub const shout_ms = 420
 // notice. None of them lasts longer than this.
 const dropping_tick_ms = 40
 
+// The walker is seen to call for this long.
+const call_ms = 500
+
 // A hidden or busy tab gets no frames, so a longer gap than this is cut short.
 pub const longest_frame_ms = 100
 
@@ -62,11 +65,14 @@ pub type Game {
   pub readonly stride: Timer = Timer {},
   pub readonly flight: Timer = Timer { spent: landing_ms },
   pub readonly giggle: Timer = Timer {},
+  pub readonly call: Timer = Timer {},
   // This counts from when a rope comes underfoot until the jump is judged.
   underfoot_ms: Int? = none,
   since_tick_ms: Int = 0,
   // Whether this rope has been called, and has yet to touch down.
   pub readonly is_dropping: Bool = false,
+  // How many whole ticks the latest call skipped.
+  skipped_ticks: Int = 0,
 }
   // The book has whatever the walker is standing on.
   claim @found.has(@world.country.word_at(@world.walker)) and @found.has(@world.companion)
@@ -124,9 +130,13 @@ fn Game.tick_length(self) -> Int {
   if @is_dropping { min(tick_ms(@streak), dropping_tick_ms) } else { tick_ms(@streak) }
 }
 
-// The world's tick, with the fraction of it that has gone by.
+// The world's tick, with the fraction of it that has gone by. The ticks that a call skipped are
+// spread over the drop, so that the rope is seen to fall from where it was.
 pub fn Game.smooth_tick(self) -> F64 {
-  F64(@world.tick) + min(F64(@since_tick_ms) / F64(@tick_length()), 1.0)
+  tick = F64(@world.tick) + min(F64(@since_tick_ms) / F64(@tick_length()), 1.0)
+  if not @is_dropping { return tick }
+  drop_left = (F64(first_sweeping_tick) - tick) / F64(first_sweeping_tick - aimed_tick)
+  tick - F64(@skipped_ticks) * drop_left
 }
 
 // The same, counted from the start of this rope's latest pass.
@@ -177,8 +187,10 @@ pub fn Game.hop(edit self) -> Bool {
 pub fn Game.call_rope(edit self) -> Bool {
   if @giggle.is_running() or @is_dropping or @world.tick >= first_sweeping_tick { return false }
   if @world.tick < aimed_tick { @since_tick_ms = 0 }
+  @skipped_ticks = max(aimed_tick - @world.tick - 1, 0)
   @world.fix_aim()
   @is_dropping = true
+  @call = Timer { length: call_ms }
   true
 }
 
@@ -226,6 +238,7 @@ fn Game.pass_millisecond(edit self, ways: [Way], edit events: List<Event>) {
   @stride.spent += 1
   @flight.spent += 1
   @giggle.spent += 1
+  @call.spent += 1
   if @giggle.is_running() { return }
 
   if not @stride.is_running() { @walk(ways, edit events) }

@@ -1,4 +1,4 @@
-// What flies about for a moment: bursts of dye, giggles, cheers, and the cue to hop.
+// What flies about for a moment: bursts of dye, calls, giggles, cheers, and the cue to hop.
 import browser
 import math { tau }
 import vectors { vec2 }
@@ -13,7 +13,7 @@ import ./frame { Frame }
 import ./girls { on_screen, stature }
 import ./lens { Point, middle_of }
 import ./ropes { dyes }
-import ./walker
+import ./walker { Poise }
 
 const burst_seconds = 0.55
 const cheer_seconds = 2.0
@@ -61,6 +61,20 @@ pub fn draw_cue(frame: Frame, game: Game) {
   ring.ellipse(middle.x, middle.y, radius, 0.77 * radius, 0, 0, tau)
   stroke(frame.pen, ring, :ink, 9)
   stroke(frame.pen, ring, dyes(game.world.swath.rope).0, 5)
+}
+
+// The bubble is to one side of the walker's head, where a hop doesn't hide it.
+pub fn draw_call(frame: Frame, game: Game, poise: Poise) {
+  if not game.call.is_running() { return }
+
+  pace = frame.lens.pace
+  tip = frame.lens.project(walker.place(game)) - vec2(0.55, 1.3 + poise.crag_height) * pace
+  bubble = Path2D("M0 0L-70 -35H-195Q-225 -35 -225 -70T-195 -105H-55Q-15 -105 -28 -48Z")
+  frame.placed(tip, vec2(pace, pace) / 100.0, 0.0, () => {
+    stroke(frame.pen, bubble, :ink, 12)
+    fill(frame.pen, bubble, :madder)
+    shout(frame, "Now!", vec2(-124.0, -51.0), 54.0, :cream)
+  })
 }
 
 pub fn draw_shouts(frame: Frame, game: Game) {

@@ -26,7 +26,10 @@ pub fn Aims.new(game: Game) -> Aims {
 
 pub fn Aims.advance(edit self, seconds: F64, game: Game) {
   edit middle = @middles[Int(game.world.swath.rope)]
-  middle = middle.mix(middle_of(game.world.swath.middle), 1.0 - (-14.0 * seconds).exp())
+
+  // A rope that's called as its turn begins has to get there before it lands.
+  rate = if game.is_dropping { 40.0 } else { 14.0 }
+  middle = middle.mix(middle_of(game.world.swath.middle), 1.0 - (-rate * seconds).exp())
 }
 
 pub table dyes(rope: Rope) -> (Dye, Dye) {

@@ -79,6 +79,7 @@ pub fn Scene.draw(self, pen: Pen, game: Game) {
     if not is_in_front(game, rope) { @aims.draw_rope(frame, game, rope) }
   }
 
+  flourishes.draw_call(frame, game, @poise)
   walker.draw(frame, game, @poise)
   for rope in Rope.all {
     if is_in_front(game, rope) { @aims.draw_rope(frame, game, rope) }

@@ -68,7 +68,7 @@ fn tumble(game: Game) -> F64 {
 
 // This draws in paces, with the feet at the origin.
 fn draw_party(frame: Frame, game: Game) {
-  child: Piece = if game.flight.is_running() or game.giggle.is_running() {
+  child: Piece = if game.flight.is_running() or game.giggle.is_running() or game.call.is_running() {
     :child_reaching
   } else {
     :child
