@@ -6,6 +6,7 @@ import ./helpers { open_game, start_dare, text_of }
 import ./rules/goal { crossing_from }
 import ./rules/spot { Spot, home }
 import ./scene/flags { pointer_place, pointer_side }
+import ./scene/flourishes { giggle_place }
 import ./scene/girls { on_screen, stature }
 import ./scene/lens { Lens, Point }
 import ./twin { Twin }
@@ -95,7 +96,17 @@ fn pointer_boxes(tab: BrowserTab) -> List<BoundingBox> {
   })
 }
 
-test "the longest cards and the pointer cover no line, face, button or label, nor the walker" {
+// Each "hee", with room to bob.
+fn giggle_boxes(tab: BrowserTab) -> List<BoundingBox> {
+  stage = tab.bounding_box(css("#stage"))
+  lens = Lens(stage.width, stage.height, vec2(0.0, 0.0))
+  Girl.all.flat_map(girl => List.filled_by(3, i => {
+    (at, size) = giggle_place(lens, girl, i)
+    box_on(stage, at - vec2(0.0, 0.4 * size), vec2(1.15, 0.65) * size)
+  }))
+}
+
+test "the longest cards and the pointer cover no line, face, giggle, button or label, nor the walker" {
   set_time_limit(120s)
   goal = each(crossing_from(west_flag), Goal.stand(Spot { x: -2, y: -4 }, :mountain))
   tab = start_dare(501, goal, Spot { x: 140, y: -120 })
@@ -103,8 +114,9 @@ test "the longest cards and the pointer cover no line, face, button or label, no
     tab.resize(width, height)
     wait(100ms)
     card = tab.bounding_box(css(".dare"))
-    others =
-      tab.bounding_boxes(css(".hem, .field button, .tally, .situation")) + faces_and_walker(tab)
+    others = tab.bounding_boxes(css(".hem, .field button, .tally, .situation"))
+      + faces_and_walker(tab)
+      + giggle_boxes(tab)
     expect others.filter(other => other.overlaps(card)) == []
     for pointer in pointer_boxes(tab) {
       expect (others + [card]).filter(other => other.overlaps(pointer)) == []

@@ -1,9 +1,11 @@
 import test_tabs { BrowserTab, TestColor, css, wait }
 import vectors { vec2 }
 import ./art/marks { Dye }
+import ./art/portraits { Girl }
 import ./helpers { clear_three_ropes, open_game, start_dare, start_game }
 import ./rules/goal { crossing_from }
 import ./rules/spot { Spot, home }
+import ./scene/flourishes { giggle_place }
 import ./scene/girls { on_screen }
 import ./scene/lens { Lens }
 
@@ -130,6 +132,18 @@ test "on an upright phone, the pointer changes sides to leave a nearby garland i
   wait(200ms)
   expect dye_near(tab, 37, 432, spacing: 1) == :gold
   expect dye_near(tab, 272, 450, spacing: 2) == :rose
+}
+
+test "both girls' giggles are printed below the card" {
+  set_time_limit(120s)
+  tab = start_game()
+  wait(3300ms)
+  for girl in Girl.all {
+    for i in 0..3 {
+      (at, size) = giggle_place(Lens(682, 420, vec2(0.0, 0.0)), girl, i)
+      expect dye_near(tab, at.x, at.y - 0.3 * size, spacing: 2) == :rose
+    }
+  }
 }
 
 test "the girls are starry-eyed for two seconds after a win" {

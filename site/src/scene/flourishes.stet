@@ -11,7 +11,7 @@ import ../rules/spot { Spot }
 import ../rules/words { Word }
 import ./frame { Frame }
 import ./girls { on_screen, stature }
-import ./lens { Point, middle_of }
+import ./lens { Lens, Point, middle_of }
 import ./ropes { dyes }
 import ./walker { Poise }
 
@@ -20,6 +20,9 @@ const cheer_seconds = 2.0
 
 // The ring starts to close this long before the rope comes.
 const cue_ms = 1000
+
+// On a phone, small letters that stand this many pixels down the picture are clear of the card.
+const below_card = 112.0
 
 // A thing that's turning into its rhyme. `progress` goes from 0 to 1.
 pub data Burst { was: Word, progress: F64 = 0.0 }
@@ -92,17 +95,20 @@ pub fn draw_shouts(frame: Frame, game: Game) {
   if not game.giggle.is_running() { return }
   for girl in Girl.all {
     for i in 0..=(game.giggle.progress() * 7.0).to_int_clamped(high: 2) {
-      on_sheet =
-        vec2(235.0 + 22.0 * F64(i), 125.0 - 38.0 * F64(i) + 4.0 * frame.wave(4.0, F64(i) / 3.0))
-      shout(
-        frame,
-        "hee",
-        on_screen(frame.lens, girl, on_sheet),
-        (26.0 + 5.0 * F64(i)) * stature(frame.lens),
-        :rose,
-      )
+      (at, size) = giggle_place(frame.lens, girl, i)
+      bob = 4.0 * stature(frame.lens) * frame.wave(4.0, F64(i) / 3.0)
+      shout(frame, "hee", at + vec2(0.0, bob), size, :rose)
     }
   }
+}
+
+// The baseline and the size of each "hee". They tumble down from a girl's mouth, since the dare's
+// card hangs above it, and on a short screen they begin lower still.
+pub fn giggle_place(lens: Lens, girl: Girl, index: Int) -> (Point, F64) {
+  first = on_screen(lens, girl, vec2(235.0, 155.0))
+  (inward, i) = (if girl == :western { 1.0 } else { -1.0 }, F64(index))
+  at = vec2(first.x, max(first.y, below_card)) + vec2(28.0 * inward, 36.0) * (i * stature(lens))
+  (at, (26.0 + 5.0 * i) * stature(lens))
 }
 
 // A trip cuts a cheer short, so that the girls never do both at once.
