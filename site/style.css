@@ -113,6 +113,7 @@
   position: absolute;
   bottom: 12px;
   left: 12px;
+  max-width: calc(100% - 350px);
 }
 
 .situation.blocked {

@@ -156,3 +156,13 @@ fn expect_call_button_clear(tab: BrowserTab) {
       == []
   }
 }
+
+test "on a tablet, the label that says to wait or call stops short of the tools" {
+  set_time_limit(120s)
+  tab = start_dare(1, :stand(home, :hay), Spot { x: -1, y: -4 })
+  tab.key_down("left")
+  tab.resize(790, 700)
+  wait(200ms)
+  expect tab.has_text(css(".situation"), "change the mountain, or call one.")
+  expect not tab.bounding_box(css(".situation")).overlaps(tab.bounding_box(css(".tools")))
+}
