@@ -29,9 +29,15 @@ pub spec fn Game.has_met_rope_since(self, before: Game) -> Bool {
 // A clean jump can shorten the tick that's under way, so this much of it may already be used up.
 spec fn Game.head_start_ms(self) -> Int { min(@since_tick_ms, shortest_tick_ms - 1) }
 
-// This pass has had at least so many ticks that no call has skipped.
-spec fn Game.ticks_played(self) -> Int {
-  if @is_dropping { @world.tick - aimed_tick } else { @world.tick }
+// A rope came underfoot `ms` ago. If the next one's pass has begun, or its drop, that was since.
+spec fn Game.is_far_from_next_rope(self, ms: Int) -> Bool {
+  if @drop_tick_ms is some(length) {
+    length == longest_drop_tick_ms
+      and @since_tick_ms < length
+      and (@world.tick - aimed_tick) * longest_drop_tick_ms + @since_tick_ms < ms
+  } else {
+    @world.has_passed or @world.tick * shortest_tick_ms + @head_start_ms() < ms
+  }
 }
 
 spec fn Game.is_in_same_sweep(self, before: Game) -> Bool {
@@ -44,12 +50,12 @@ spec fn Game.has_kept_time(self, before: Game, ms: Int) -> Bool {
 }
 
 // Over one millisecond, outside a giggle, a tick comes just when it has lasted as long as the run
-// says. A rope that's dropping has ticks of 40 ms at most.
+// says, or the call if the rope is dropping.
 spec fn Game.has_kept_tempo(self, before: Game) -> Bool {
   lasted = before.since_tick_ms + 1
   if before.giggle.left() > 1 {
     @ticks_since(before) == 0 and @since_tick_ms == before.since_tick_ms
-  } else if lasted < tick_ms(before.streak) and (lasted < 40 or not before.is_dropping) {
+  } else if lasted < (before.drop_tick_ms else tick_ms(before.streak)) {
     @ticks_since(before) == 0 and @since_tick_ms == lasted
   } else {
     @ticks_since(before) == 1 and @since_tick_ms == 0
@@ -166,6 +172,50 @@ pub spec fn Game.longest_wait(self, ahead: Spot) -> Int {
   ticks = (passes + 1) * ticks_in_pass - 1 - world.tick
   trips = if world.has_passed { passes } else { passes + 1 }
   @longest_lull() + (ticks - 1) * longest_tick_ms + trips * giggle_ms + 1
+}
+
+// A call fixes the rope's aim and sets it dropping. It leaves the land, the chant, the walker, the
+// run and the dare as they were.
+spec fn Game.has_dropped_rope(self, before: Game) -> Bool {
+  @is_dropping() and @world.has_skipped_to_aim(before.world) and identical(self, Game {
+    ..before,
+    world: @world,
+    drop_tick_ms: @drop_tick_ms,
+    since_tick_ms: @since_tick_ms,
+    skipped_ticks: @skipped_ticks,
+    call: @call,
+  })
+}
+
+pub spec fn Game.has_just_aimed(self) -> Bool { @world.tick == aimed_tick and @since_tick_ms == 0 }
+
+// How long until a rope that's in the air touches down, if nobody calls it or trips.
+pub spec fn Game.ms_to_touchdown(self) -> Int { @ms_to_tick(first_sweeping_tick) }
+
+// No giggle holds the ropes, and no jump that's waiting to be judged can start one.
+pub spec fn Game.is_steady(self) -> Bool { not @giggle.is_running() and @underfoot_ms is none }
+
+// The rope touches down just when it was due to. If the walker stays put, it also comes underfoot
+// just when the cue said that it would.
+pub spec fn Game.has_counted_down(self, before: Game, ms: Int) -> Bool {
+  if not before.is_steady() { return true }
+  is_falling_on_time = before.world.tick >= first_sweeping_tick
+    or if ms < before.ms_to_touchdown() {
+      @world.tick < first_sweeping_tick
+        and @is_steady()
+        and @ms_to_touchdown() == before.ms_to_touchdown() - ms
+    } else {
+      @world.tick >= first_sweeping_tick
+    }
+
+  is_falling_on_time and @has_kept_to_cue(before, ms)
+}
+
+spec fn Game.has_kept_to_cue(self, before: Game, ms: Int) -> Bool {
+  due = before.ms_to_rope() else return true
+  if due == 0 or @world.walker != before.world.walker { return true }
+  if ms >= due { return @has_met_rope_since(before) }
+  not @has_met_rope_since(before) and @is_steady() and @ms_to_rope() == due - ms
 }
 
 pub proof fn frames_add_up(first: Game, second: Game, third: Game, ms: Int, more_ms: Int) {

@@ -23,8 +23,9 @@ const grace_ms = 100
 pub const shout_ms = 420
 
 // A called rope still takes the five ticks from its aim to the ground, so that the chant gives its
-// notice. None of them lasts longer than this.
-const dropping_tick_ms = 40
+// notice. They last this long, unless that would make the rope later.
+const longest_drop_tick_ms = 40
+const ticks_in_drop = first_sweeping_tick - aimed_tick
 
 // The walker is seen to call for this long.
 const call_ms = 500
@@ -69,8 +70,8 @@ pub type Game {
   // This counts from when a rope comes underfoot until the jump is judged.
   underfoot_ms: Int? = none,
   since_tick_ms: Int = 0,
-  // Whether this rope has been called, and has yet to touch down.
-  pub readonly is_dropping: Bool = false,
+  // How long a tick lasts, if this rope has been called and has yet to touch down.
+  drop_tick_ms: Int? = none,
   // How many whole ticks the latest call skipped.
   skipped_ticks: Int = 0,
 }
@@ -85,13 +86,14 @@ pub type Game {
   claim @streak >= 0
   claim 0 <= @since_tick_ms < longest_tick_ms
   claim @giggle.left() <= giggle_ms and @stride.left() <= 240
-  claim if @is_dropping { aimed_tick <= @world.tick < first_sweeping_tick }
-  // One jump is judged before the next rope touches down, even if that's called at once, and never
+  claim if @drop_tick_ms is some(ms) {
+    shortest_tick_ms <= ms <= longest_drop_tick_ms
+      and aimed_tick <= @world.tick < first_sweeping_tick
+  }
+  // One jump is judged long before the next rope comes, even if that's called at once, and never
   // during a giggle.
   claim if @underfoot_ms is some(ms) {
-    0 < ms < grace_ms
-      and not @giggle.is_running()
-      and (@world.has_passed or @ticks_played() * shortest_tick_ms + @head_start_ms() < ms)
+    0 < ms < grace_ms and not @giggle.is_running() and @is_far_from_next_rope(ms)
   }
 
 // The dare that was `left_open` stays open, if it follows these ribbons and can be won.
@@ -126,16 +128,16 @@ pub fn Game.new(
 }
 
 // How long the tick that's under way lasts.
-fn Game.tick_length(self) -> Int {
-  if @is_dropping { min(tick_ms(@streak), dropping_tick_ms) } else { tick_ms(@streak) }
-}
+fn Game.tick_length(self) -> Int { @drop_tick_ms else tick_ms(@streak) }
+
+pub fn Game.is_dropping(self) -> Bool { @drop_tick_ms is not none }
 
 // The world's tick, with the fraction of it that has gone by. The ticks that a call skipped are
 // spread over the drop, so that the rope is seen to fall from where it was.
 pub fn Game.smooth_tick(self) -> F64 {
   tick = F64(@world.tick) + min(F64(@since_tick_ms) / F64(@tick_length()), 1.0)
-  if not @is_dropping { return tick }
-  drop_left = (F64(first_sweeping_tick) - tick) / F64(first_sweeping_tick - aimed_tick)
+  if not @is_dropping() { return tick }
+  drop_left = (F64(first_sweeping_tick) - tick) / F64(ticks_in_drop)
   tick - F64(@skipped_ticks) * drop_left
 }
 
@@ -149,7 +151,7 @@ pub fn Game.ms_to_rope(self) -> Int? {
   if @world.has_passed or not @world.swath.covers(@world.walker) { return none }
   due = @world.swath.tick_at(@world.walker)
   if due <= @world.tick { return 0 }
-  if not @is_dropping { return @ms_to_tick(due) }
+  if not @is_dropping() { return @ms_to_tick(due) }
   @ms_to_tick(first_sweeping_tick) + (due - first_sweeping_tick) * tick_ms(@streak)
 }
 
@@ -185,11 +187,21 @@ pub fn Game.hop(edit self) -> Bool {
 
 // Calls the next rope down. Returns false if that does nothing.
 pub fn Game.call_rope(edit self) -> Bool {
-  if @giggle.is_running() or @is_dropping or @world.tick >= first_sweeping_tick { return false }
+  spec before = old self
+  claim result
+    == (not before.giggle.is_running() and not before.is_dropping() and before.world.tick < 23)
+  claim if result { @has_dropped_rope(before) } else { identical(self, before) }
+  claim if result { @ms_to_touchdown() <= min(before.ms_to_touchdown(), 200) }
+  claim if before.world.tick >= aimed_tick { @since_tick_ms == before.since_tick_ms }
+  claim every ahead: Spot { @longest_wait(ahead) <= before.longest_wait(ahead) }
+
+  if @giggle.is_running() or @is_dropping() or @world.tick >= first_sweeping_tick { return false }
+  length =
+    (@ms_to_tick(first_sweeping_tick) / ticks_in_drop).clamp(shortest_tick_ms, longest_drop_tick_ms)
   if @world.tick < aimed_tick { @since_tick_ms = 0 }
   @skipped_ticks = max(aimed_tick - @world.tick - 1, 0)
   @world.fix_aim()
-  @is_dropping = true
+  @drop_tick_ms = length
   @call = Timer { length: call_ms }
   true
 }
@@ -202,7 +214,9 @@ pub fn Game.advance(edit self, ms: FrameMs, ways: [Way]) -> List<Event> {
   claim @has_moved_on(old self, ms, ways)
   claim @has_dared_fairly(old self, ms)
   claim @has_kept_try(old self, ms)
+  claim @has_counted_down(old self, ms)
   claim @has_reported(old self, result)
+  claim if ms == 0 { identical(self, old self) }
   claim every word in old @found { @found.has(word) }
 
   var events = List<Event>()
@@ -214,6 +228,13 @@ pub fn Game.advance(edit self, ms: FrameMs, ways: [Way]) -> List<Event> {
     invariant @has_moved_on(old self, spent, ways)
     invariant @has_dared_fairly(old self, spent)
     invariant @has_kept_try(old self, spent)
+    invariant @has_counted_down(old self, spent)
+    invariant if spent == 0 { identical(self, old self) }
+
+    // A rope that was called while a jump waited to be judged stays in the air for the whole frame.
+    invariant if old @underfoot_ms is not none and (old self).is_dropping() {
+      @drop_tick_ms == longest_drop_tick_ms and @ms_to_touchdown() > longest_frame_ms + 1 - spent
+    }
 
     spec before = self
     @pass_millisecond(ways, edit events)
@@ -227,6 +248,11 @@ pub fn Game.advance(edit self, ms: FrameMs, ways: [Way]) -> List<Event> {
 fn Game.pass_millisecond(edit self, ways: [Way], edit events: List<Event>) {
   claim @follows(old self, 1)
   claim @has_kept_tempo(old self)
+  claim @has_counted_down(old self, 1)
+  claim if old @world.tick + 1 < first_sweeping_tick or @world.tick == old @world.tick {
+    @drop_tick_ms == old @drop_tick_ms
+  }
+
   claim @dare == old @dare and @ribbons == old @ribbons
   claim @has_judged_fairly(old self, 1) and @flight.left() <= (old @flight).left()
   claim @has_walked(old self, 1, ways)
@@ -270,6 +296,7 @@ fn Game.walk(edit self, ways: [Way], edit events: List<Event>) {
 
 fn Game.keep_time(edit self, edit events: List<Event>) {
   proved require not @giggle.is_running()
+  claim @has_counted_down(old self, 1)
 
   // The wait for a blocked way gets shorter.
   claim every ahead: Spot {
@@ -285,13 +312,14 @@ fn Game.keep_time(edit self, edit events: List<Event>) {
     either_rope_clears_an_obstacle(word, rope)
   }
 
+  length = @tick_length()
   if @underfoot_ms is some(ms) { @underfoot_ms = ms + 1 }
   @since_tick_ms += 1
-  if @since_tick_ms >= @tick_length() {
+  if @since_tick_ms >= length {
     @since_tick_ms = 0
     report_brushes(@world, edit events)
     if @world.turn_ropes() { @underfoot_ms = 1 }
-    if @world.tick == first_sweeping_tick { @is_dropping = false }
+    if @world.tick == first_sweeping_tick { @drop_tick_ms = none }
     events.push(:ticked(@world.tick))
     look_underfoot(@world, edit @found, edit events)
   }

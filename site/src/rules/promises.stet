@@ -24,7 +24,7 @@ pub fn watch_one_tick(edit world: World) {
 }
 
 // All that a player can do in one frame.
-pub data Move { hops: Bool, ms: FrameMs, ways: List<Way> }
+pub data Move { calls: Bool, hops: Bool, ms: FrameMs, ways: List<Way> }
 
 // Whatever changes in the next 125 ms is in the chant now, with the rope that will change it. So
 // each line is there for all of the last 125 ms before it lands, whatever the player does.
@@ -36,14 +36,52 @@ pub fn play_for_a_moment(edit game: Game, moves: [Move]) {
 
   claim was_chanted(start.companion, game.world.companion, start)
 
-  var spent = 0
+  // A call that fixes the aim skips some ticks, so the moment is followed from the latest such
+  // call. The drop takes all of the 125 ms, so it only lands in time if it was called at the very
+  // start.
+  var since = copy game, since_ms = 0, spent = 0
   for move in moves {
+    invariant 0 <= since_ms <= spent <= notice_ms and game.follows(since, spent - since_ms)
+    invariant if spent == 0 { identical(game.world, since.world) }
+    invariant if since_ms == 0 {
+      identical(since.world, start) or since.world.has_skipped_to_aim(start)
+    } else {
+      since.has_just_aimed() and has_kept_to_chant(since.world, start)
+    }
+
+    proof only_the_chant_lands(since, game, spent - since_ms)
     if spent + move.ms > notice_ms { break }
+    is_aimed = game.world.tick >= aimed_tick
+    if move.calls and game.call_rope() and not is_aimed {
+      since = game
+      since_ms = spent
+    }
+
     if move.hops { _ = game.hop() }
     spec before = game
     _ = game.advance(move.ms, move.ways)
-    proof frames_add_up(old game, before, game, spent, move.ms)
+    proof frames_add_up(since, before, game, spent - since_ms, move.ms)
     spent += move.ms
+  }
+
+  proof only_the_chant_lands(since, game, spent - since_ms)
+}
+
+proof fn only_the_chant_lands(first: Game, second: Game, ms: Int) {
+  require 0 <= ms <= notice_ms and second.follows(first, ms)
+  claim has_kept_to_chant(second.world, first.world)
+  claim if first.has_just_aimed() and ms < notice_ms {
+    second.world.tick >= aimed_tick
+      and second.world.companion == first.world.companion
+      and every spot: Spot {
+        second.world.country.word_at(spot) == first.world.country.word_at(spot)
+      }
+  }
+}
+
+spec fn has_kept_to_chant(world: World, start: World) -> Bool {
+  was_chanted(start.companion, world.companion, start) and every spot: Spot {
+    was_chanted(start.country.word_at(spot), world.country.word_at(spot), start)
   }
 }
 
@@ -107,8 +145,8 @@ pub fn walk_through_a_sweep(edit world: World, steps: Map<Int, Way>) {
   }
 }
 
-// Hold any one direction, and you take a step that way within 13 seconds of play, however you hop
-// or trip, and however the frames fall.
+// Hold any one direction, and you take a step that way within 13 seconds of play, however you hop,
+// call or trip, and however the frames fall.
 pub fn hold_a_course(edit game: Game, way: Way, moves: [Move]) {
   proved require every move in moves { move.ways == [way] }
   claim if moves.sum(move => move.ms) >= 13_000 {
@@ -121,6 +159,7 @@ pub fn hold_a_course(edit game: Game, way: Way, moves: [Move]) {
     invariant game.world.walker == start
     invariant 0 < game.longest_wait(ahead) <= 13_000 - moves[..done].sum(each_move => each_move.ms)
 
+    if move.calls { _ = game.call_rope() }
     if move.hops { _ = game.hop() }
     _ = game.advance(move.ms, move.ways)
     if game.world.walker != start { return }
@@ -159,12 +198,64 @@ pub fn hold_for_the_finish(edit game: Game, finish: Spot, way: Way, moves: [Move
       0 < game.longest_wait(ahead) <= ms_left - 200 - 12_950 * (paces_left - 1)
     }
 
+    if move.calls { _ = game.call_rope() }
     if move.hops { _ = game.hop() }
     number = game.dare.number
     _ = game.advance(move.ms, move.ways)
     if game.dare.number != number or game.giggle.is_running() { return }
     ahead = game.world.walker.beside(way)
   }
+}
+
+// A call that's taken brings the rope to the ground within 200 ms, whatever the player does next.
+pub fn call_and_watch(edit game: Game, moves: [Move]) -> Bool {
+  proved require game.is_steady() and game.world.tick < first_sweeping_tick
+  claim if moves.sum(move => move.ms) >= 200 { result }
+
+  _ = game.call_rope()
+  for done, move in moves {
+    invariant game.is_steady() and game.world.tick < first_sweeping_tick
+    invariant 0 < game.ms_to_touchdown() <= 200 - moves[..done].sum(each_move => each_move.ms)
+
+    if move.calls { _ = game.call_rope() }
+    if move.hops { _ = game.hop() }
+    _ = game.advance(move.ms, move.ways)
+    if game.world.tick >= first_sweeping_tick { return true }
+  }
+
+  false
+}
+
+// If you stand still, calling changes when things change, and never what they become. Before each
+// tick, `calls` says whether the rope is called. The plain world is never called, and takes every
+// tick that a call skips.
+pub fn stand_and_call(edit called: World, edit plain: World, calls: [Bool]) {
+  proved require are_alike(called, plain) and called.tick == plain.tick
+  claim are_alike(called, plain) and called.tick == plain.tick
+
+  for is_called in calls {
+    invariant are_alike(called, plain) and called.tick == plain.tick
+
+    if is_called { called.fix_aim() }
+    while plain.tick < called.tick {
+      invariant are_alike(called, plain)
+      invariant plain.tick == called.tick or plain.tick < called.tick == aimed_tick
+
+      _ = plain.turn_ropes()
+    }
+
+    _ = called.turn_ropes()
+    _ = plain.turn_ropes()
+  }
+}
+
+spec fn are_alike(a: World, b: World) -> Bool {
+  a.walker == b.walker
+    and a.companion == b.companion
+    and a.swing == b.swing
+    and a.swath == b.swath
+    and a.has_passed == b.has_passed
+    and every spot: Spot { a.country.word_at(spot) == b.country.word_at(spot) }
 }
 
 // Nobody is stranded. Pick any way and stand still, and it's clear when one of the next three

@@ -37,7 +37,7 @@ pub type World {
   }
   claim has_no_repeats(@verse)
   claim @swath.rope == @swing.rope
-  claim if @tick < aimed_tick { not @has_passed }
+  claim if @tick < first_sweeping_tick { not @has_passed }
   claim if @tick < aimed_tick and @swing.rope == :onward { @swath.surrounds(@walker) }
 
 pub fn World.new(take country: Country, walker: Spot, companion: Word) -> World {
@@ -108,9 +108,13 @@ pub fn World.step(edit self, way: Way) -> Bool {
 
 // Skips what's left of the ticks in which the rope follows the walker. They brush nothing.
 pub fn World.fix_aim(edit self) {
-  claim identical(self, World { ..old self, tick: max(old @tick, aimed_tick) })
+  claim @has_skipped_to_aim(old self)
 
   @tick = max(@tick, aimed_tick)
+}
+
+pub spec fn World.has_skipped_to_aim(self, before: World) -> Bool {
+  identical(self, World { ..before, tick: max(before.tick, aimed_tick) })
 }
 
 // Whether the rope will brush this spot on the next tick.

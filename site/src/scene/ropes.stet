@@ -28,7 +28,7 @@ pub fn Aims.advance(edit self, seconds: F64, game: Game) {
   edit middle = @middles[Int(game.world.swath.rope)]
 
   // A rope that's called as its turn begins has to get there before it lands.
-  rate = if game.is_dropping { 40.0 } else { 14.0 }
+  rate = if game.is_dropping() { 40.0 } else { 14.0 }
   middle = middle.mix(middle_of(game.world.swath.middle), 1.0 - (-rate * seconds).exp())
 }
 
