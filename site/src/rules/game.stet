@@ -1,4 +1,4 @@
-// The world in time: walking, hopping, tripping, and the words and ribbons that the walker has won.
+// The world in time: walking, hopping, calling, tripping, and the words and ribbons that are won.
 import ./dare { Attempt, Dare, Ribbon, set_dare }
 import ./goal { is_bay }
 import ./spot { Spot, Way }
@@ -173,7 +173,7 @@ pub fn Game.is_time_to_hop(self) -> Bool {
 pub fn Game.hop(edit self) -> Bool {
   claim identical(self, Game { ..old self, flight: @flight })
 
-  // A hop that's called for is taken, and lasts until the rope is due.
+  // A hop that's made on cue is taken, and lasts until the rope is due.
   claim if (old self).is_time_to_hop() {
     result and (old self).ms_to_rope() is some(ms) and ms < @flight.left()
   }

@@ -234,6 +234,7 @@ pub fn stand_and_call(edit called: World, edit plain: World, calls: [Bool]) {
   claim are_alike(called, plain) and called.tick == plain.tick
 
   for is_called in calls {
+    // The two worlds are level before each tick.
     invariant are_alike(called, plain) and called.tick == plain.tick
 
     if is_called { called.fix_aim() }

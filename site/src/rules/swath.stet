@@ -1,7 +1,8 @@
 // The ground that a rope sweeps in one pass, and when it gets to each part.
 //
 // A pass is 32 ticks long, however quick the chant is. While the rope is overhead it follows the
-// walker. Then its aim is fixed, it comes down, and it sweeps one row on each tick.
+// walker. Then its aim is fixed, it comes down, and it sweeps one row on each tick. A call skips
+// straight to the fixing of the aim.
 import ./spot { Spot, Way }
 import ./words { Rope }
 
