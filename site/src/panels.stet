@@ -46,13 +46,11 @@ pub view Dashboard() {
     <button aria-label="Pause" on.click={session.pause()}><Icon name={icons.pause}/></button>
   </div>
 
-  // A click would come too late, so only one that no pointer made is taken. Enter clicks again
-  // and again while it's held, which would call every rope.
+  // A click would come too late, so only one that no pointer made is taken.
   <button
     class="call"
     on.pointerdown={session.call_rope()}
     on.click={if event.click_count == 0 { session.call_rope() }}
-    on.keydown={if event.repeat and event.key == "Enter" { event.prevent_default() }}
   >
     "Now!"
   </button>
