@@ -1,0 +1,33 @@
+import ./country { Country }
+import ./game { Event, Game }
+import ./spot { Spot, Way, home }
+import ./world { World }
+
+// A fresh game's first 3.3 s, with one hop. It gives each verdict's time, and the game at the end.
+fn first_rope(hop_at: Int, south_from: Int?) -> (List<(Int, Event)>, Game) {
+  var game = Game(World(Country(), home, :boat), []), verdicts = List<(Int, Event)>()
+  for now in 0..3300 {
+    if now == hop_at { expect game.is_time_to_hop() == (now >= 2280) and game.hop() }
+    ways: List<Way> = if south_from is some(from) and from <= now < 3000 { [:south] } else { [] }
+    for event in game.advance(1, ways) {
+      if event is :cleared | :tripped { verdicts.push((now + 1, event)) }
+    }
+  }
+
+  (verdicts, game)
+}
+
+test "a hop on cue clears a rope that the walker is walking away from" {
+  (hop_at, south_from) = each((2460, 2300), (2300, 2320))
+  (verdicts, game) = first_rope(hop_at, south_from)
+  expect verdicts == [(3000, :cleared)] and game.streak == 1 and not game.giggle.is_running()
+  expect game.world.walker == Spot { x: 0, y: 3 } and game.world.companion == :goat
+}
+
+test "a hop before the cue trips, whether the walker stands or walks away" {
+  expect first_rope(2100, none).0 == [(2799, :tripped)]
+  expect first_rope(2100, 2300).0 == [(3099, :tripped)]
+
+  // This hop would have been clean if they had stood still.
+  expect first_rope(2279, 2300).0 == [(3099, :tripped)]
+}
