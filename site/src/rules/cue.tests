@@ -31,3 +31,33 @@ test "a hop before the cue trips, whether the walker stands or walks away" {
   // This hop would have been clean if they had stood still.
   expect first_rope(2279, 2300).0 == [(3099, :tripped)]
 }
+
+// The walker holds each leg's way for a while, and hops when "Hop!" has shown for `reaction` ms.
+test "no rope trips a walker who hopped on its cue, at any pace and on any walk" (
+  legs: List<(Way, u8)>,
+  reaction: u8,
+) {
+  set_time_limit(120s)
+  var game = Game(World(Country(), home, :boat), [])
+  run = each(0, 3, 14)
+  while game.streak < run {
+    if game.is_time_to_hop() { expect game.hop() }
+    _ = game.advance(100, [])
+  }
+
+  var shown_ms = 0, is_promised = false
+  for (way, frames) in legs {
+    for _ in 0..frames {
+      shown_ms = if game.is_time_to_hop() { shown_ms + 10 } else { 0 }
+      if shown_ms > reaction and not is_promised { is_promised = game.hop() }
+      (rope, companion) = (game.world.swath.rope, game.world.companion)
+      events = game.advance(10, [way])
+      if is_promised {
+        expect not events.has(:tripped)
+        if game.world.companion != companion { expect events.has(:cleared) }
+      }
+
+      if game.world.has_passed or game.world.swath.rope != rope { is_promised = false }
+    }
+  }
+}

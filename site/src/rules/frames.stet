@@ -120,6 +120,9 @@ pub spec fn Game.has_judged_fairly(self, before: Game, ms: Int) -> Bool {
   }
 }
 
+// The run, counting a jump that waits to be judged.
+pub spec fn Game.run_if_clean(self) -> Int { @streak + (if @underfoot_ms is none { 0 } else { 1 }) }
+
 // The walker has stayed put, or has just taken one step that was asked for.
 pub spec fn Game.has_walked(self, before: Game, ms: Int, ways: [Way]) -> Bool {
   @world.walker == before.world.walker

@@ -145,6 +145,27 @@ pub fn walk_through_a_sweep(edit world: World, steps: Map<Int, Way>) {
   }
 }
 
+// Hop while "Hop!" shows, and that rope doesn't trip you, however you walk, hop or call until it
+// has gone by. If it comes underfoot, that's one clean jump.
+pub fn hop_on_cue(edit game: Game, moves: [Move]) {
+  proved require game.is_time_to_hop()
+  claim not game.giggle.is_running()
+  claim if game.has_met_rope_since(old game) {
+    game.is_steady() and game.streak == (old game).run_if_clean() + 1
+  } else {
+    game.run_if_clean() == (old game).run_if_clean()
+  }
+
+  rope = game.world.swath.rope
+  _ = game.hop()
+  for move in moves {
+    if move.calls { _ = game.call_rope() }
+    if move.hops { _ = game.hop() }
+    _ = game.advance(move.ms, move.ways)
+    if game.world.has_passed or game.world.swath.rope != rope { return }
+  }
+}
+
 // Hold any one direction, and you take a step that way within 13 seconds of play, however you hop,
 // call or trip, and however the frames fall.
 pub fn hold_a_course(edit game: Game, way: Way, moves: [Move]) {
