@@ -2,7 +2,7 @@ import test_tabs { BrowserTab, TestColor, css, wait }
 import vectors { vec2 }
 import ./art/marks { Dye }
 import ./art/portraits { Girl }
-import ./helpers { clear_three_ropes, open_game, start_dare, start_game }
+import ./helpers { clear_three_ropes, open_game, start_dare, start_game, text_of }
 import ./rules/goal { crossing_from }
 import ./rules/spot { Spot, home }
 import ./scene/flourishes { giggle_place }
@@ -52,6 +52,21 @@ test "the gold rope is drawn at the walker's feet when it's time to be off the g
   expect dye_near(tab, 274, 225, spacing: 1) == :gold
   wait(200ms)
   expect dye_near(tab, 274, 287, spacing: 1) == :gold
+}
+
+// An ordinary hop would have ended at 2.78 s. The hull would then be 31 pixels lower.
+test "a walker who hops on cue and walks away is seen in the air until the rope has caught up" {
+  set_time_limit(120s)
+  tab = start_game()
+  wait(2300ms)
+  tab.press("space")
+  tab.key_down("down")
+  wait(600ms)
+  expect dye_near(tab, 341, 267, spacing: 3) == :madder
+  expect dye_near(tab, 341, 298, spacing: 3) != :madder
+  wait(100ms)
+  expect text_of(tab, ".tally strong, .situation")
+    == "1 clean jump|Your goat can climb anything. 3 south of home"
 }
 
 test "a call shows the walker shouting and the rope falling, and the cue comes with it" {

@@ -32,6 +32,27 @@ test "a hop before the cue trips, whether the walker stands or walks away" {
   expect first_rope(2279, 2300).0 == [(3099, :tripped)]
 }
 
+test "a walker who's held up is cued again, and may hop again, as if they had landed" {
+  var game = Game(World(Country(), home, :boat), [])
+  for _ in 0..23 { _ = game.advance(100, []) }
+  expect game.hop()
+  for _ in 0..599 { _ = game.advance(1, [:south]) }
+  expect game.is_in_air() and not game.is_time_to_hop() and not game.hop()
+  _ = game.advance(1, [:south])
+  expect game.is_time_to_hop() and game.hop()
+}
+
+test "a hop on the cue of a rope that then misses does nothing for the next rope" {
+  var game = Game(World(Country(), home, :boat), []), events = List<Event>()
+  for _ in 0..18 { _ = game.advance(100, []) }
+  for _ in 0..9 { _ = game.advance(100, [:south]) }
+  expect game.is_time_to_hop() and game.hop()
+  while game.world.swath.rope == :onward { events += game.advance(100, [:south]) }
+  expect not game.is_in_air() and not events.any(event => event is :cleared | :tripped)
+  for _ in 0..30 { events += game.advance(100, []) }
+  expect events.has(:tripped)
+}
+
 // The walker holds each leg's way for a while, and hops when "Hop!" has shown for `reaction` ms.
 test "no rope trips a walker who hopped on its cue, at any pace and on any walk" (
   legs: List<(Way, u8)>,

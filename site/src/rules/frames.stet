@@ -109,19 +109,31 @@ pub spec fn Game.has_judged_fairly(self, before: Game, ms: Int) -> Bool {
   } else if @underfoot_ms is some(waited) {
     @streak == before.streak
       and (if before.underfoot_ms is some(earlier) { waited == earlier + ms } else { waited <= ms })
-      and (ms == 0 or not @flight.is_running())
+      and (ms == 0 or not @is_in_air())
   } else if @giggle.is_running() {
     @streak == 0
-      and not @flight.is_running()
+      and not @is_in_air()
       and @giggle.left() >= giggle_ms - ms
       and (before.underfoot_ms else 0) + ms >= 100
   } else {
-    @streak == before.streak + 1 and before.flight.is_running()
+    @streak == before.streak + 1 and before.is_in_air()
   }
 }
 
+// A hop on cue holds the walker up for just as long as that rope has yet to go by, and nothing else
+// holds them up.
+pub spec fn Game.has_held_up(self, before: Game) -> Bool {
+  if not before.is_held_up { return not @is_held_up }
+  @is_held_up == (@world.tick >= before.world.tick and not @world.has_passed)
+    and not @giggle.is_running()
+    and (@is_steady() or not @has_met_rope_since(before))
+    and @run_if_clean() == before.run_if_clean() + (if @has_met_rope_since(before) { 1 } else { 0 })
+}
+
 // The run, counting a jump that waits to be judged.
-pub spec fn Game.run_if_clean(self) -> Int { @streak + (if @underfoot_ms is none { 0 } else { 1 }) }
+pub spec fn Game.run_if_clean(self) -> Int {
+  @streak + (if @underfoot_ms is none { 0 } else { 1 })
+}
 
 // The walker has stayed put, or has just taken one step that was asked for.
 pub spec fn Game.has_walked(self, before: Game, ms: Int, ways: [Way]) -> Bool {

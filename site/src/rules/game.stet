@@ -65,6 +65,9 @@ pub type Game {
   pub readonly streak: Int = 0,
   pub readonly stride: Timer = Timer {},
   pub readonly flight: Timer = Timer { spent: landing_ms },
+  // A hop that's made on cue holds the walker up until that rope has gone by, though their flight
+  // may be over. They can hop again as soon as they could have without it.
+  pub readonly is_held_up: Bool = false,
   pub readonly giggle: Timer = Timer {},
   pub readonly call: Timer = Timer {},
   // This counts from when a rope comes underfoot until the jump is judged.
@@ -84,6 +87,7 @@ pub type Game {
   }
   claim @dare.goal.is_possible(@world.country)
   claim @streak >= 0
+  claim if @is_held_up { not @world.has_passed and not @giggle.is_running() }
   claim 0 <= @since_tick_ms < longest_tick_ms
   claim @giggle.left() <= giggle_ms and @stride.left() <= 240
   claim if @drop_tick_ms is some(ms) {
@@ -161,6 +165,8 @@ fn Game.ms_to_tick(self, tick: Int) -> Int {
   max(@tick_length() - @since_tick_ms, 1) + (tick - @world.tick - 1) * @tick_length()
 }
 
+pub fn Game.is_in_air(self) -> Bool { @flight.is_running() or @is_held_up }
+
 fn Game.can_hop(self) -> Bool {
   not @giggle.is_running() and @flight.spent >= @flight.length + landing_ms
 }
@@ -171,7 +177,8 @@ pub fn Game.is_time_to_hop(self) -> Bool {
 
 // Returns false if the walker can't hop yet.
 pub fn Game.hop(edit self) -> Bool {
-  claim identical(self, Game { ..old self, flight: @flight })
+  claim identical(self, Game { ..old self, flight: @flight, is_held_up: @is_held_up })
+  claim @is_held_up == (old @is_held_up or (old self).is_time_to_hop())
 
   // A hop that's made on cue is taken, and lasts until the rope is due.
   claim if (old self).is_time_to_hop() {
@@ -179,6 +186,7 @@ pub fn Game.hop(edit self) -> Bool {
   }
 
   if not @can_hop() { return false }
+  if @is_time_to_hop() { @is_held_up = true }
 
   // A coat billows, and lets its wearer down slowly.
   @flight = Timer { length: if @world.companion == :coat { 620 } else { 480 } }
@@ -210,6 +218,7 @@ pub fn Game.call_rope(edit self) -> Bool {
 pub fn Game.advance(edit self, ms: FrameMs, ways: [Way]) -> List<Event> {
   claim @follows(old self, ms)
   claim @has_judged_fairly(old self, ms)
+  claim @has_held_up(old self)
   claim @has_walked(old self, ms, ways)
   claim @has_moved_on(old self, ms, ways)
   claim @has_dared_fairly(old self, ms)
@@ -224,6 +233,7 @@ pub fn Game.advance(edit self, ms: FrameMs, ways: [Way]) -> List<Event> {
     // What's claimed of the whole frame holds of each part of it so far.
     invariant @follows(old self, spent)
     invariant @has_judged_fairly(old self, spent) and @flight.left() <= (old @flight).left()
+    invariant @has_held_up(old self)
     invariant @has_walked(old self, spent, ways)
     invariant @has_moved_on(old self, spent, ways)
     invariant @has_dared_fairly(old self, spent)
@@ -255,6 +265,7 @@ fn Game.pass_millisecond(edit self, ways: [Way], edit events: List<Event>) {
 
   claim @dare == old @dare and @ribbons == old @ribbons
   claim @has_judged_fairly(old self, 1) and @flight.left() <= (old @flight).left()
+  claim @has_held_up(old self)
   claim @has_walked(old self, 1, ways)
   claim @has_moved_on(old self, 1, ways)
   claim @has_reported(old self, events)
@@ -313,6 +324,7 @@ fn Game.keep_time(edit self, edit events: List<Event>) {
   }
 
   length = @tick_length()
+  is_in_air = @is_in_air()
   if @underfoot_ms is some(ms) { @underfoot_ms = ms + 1 }
   @since_tick_ms += 1
   if @since_tick_ms >= length {
@@ -320,25 +332,26 @@ fn Game.keep_time(edit self, edit events: List<Event>) {
     report_brushes(@world, edit events)
     if @world.turn_ropes() { @underfoot_ms = 1 }
     if @world.tick == first_sweeping_tick { @drop_tick_ms = none }
+    if @world.has_passed or @world.tick == 0 { @is_held_up = false }
     events.push(:ticked(@world.tick))
     look_underfoot(@world, edit @found, edit events)
   }
 
-  if @underfoot_ms is some(ms) and (@flight.is_running() or ms == grace_ms) {
+  if @underfoot_ms is some(ms) and (is_in_air or ms == grace_ms) {
     @underfoot_ms = none
-    @judge_jump(edit events)
+    @judge_jump(is_in_air, edit events)
   }
 }
 
-fn Game.judge_jump(edit self, edit events: List<Event>) {
-  proved require @underfoot_ms is none
-  claim if (old @flight).is_running() { @streak == old @streak + 1 and @giggle == old @giggle }
-  claim if not (old @flight).is_running() { @streak == 0 and @giggle.is_running() }
+fn Game.judge_jump(edit self, is_in_air: Bool, edit events: List<Event>) {
+  proved require @underfoot_ms is none and (is_in_air or not @is_held_up)
+  claim if is_in_air { @streak == old @streak + 1 and @giggle == old @giggle }
+  claim if not is_in_air { @streak == 0 and @giggle.is_running() }
 
   // Tripping costs the streak, and nothing else.
   claim identical(@world, old @world) and identical(@found, old @found)
 
-  if @flight.is_running() {
+  if is_in_air {
     @streak += 1
     events.push(:cleared)
   } else {

@@ -156,13 +156,18 @@ pub fn hop_on_cue(edit game: Game, moves: [Move]) {
     game.run_if_clean() == (old game).run_if_clean()
   }
 
-  rope = game.world.swath.rope
   _ = game.hop()
   for move in moves {
+    invariant game.is_held_up and not game.has_met_rope_since(old game)
+    invariant game.run_if_clean() == (old game).run_if_clean()
+
     if move.calls { _ = game.call_rope() }
     if move.hops { _ = game.hop() }
+    tick = game.world.tick
     _ = game.advance(move.ms, move.ways)
-    if game.world.has_passed or game.world.swath.rope != rope { return }
+
+    // The rope has reached the walker's row, or the next one's turn has begun.
+    if game.world.has_passed or game.world.tick < tick { return }
   }
 }
 

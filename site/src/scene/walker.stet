@@ -9,8 +9,13 @@ import ../rules/game { Game }
 import ./frame { Frame }
 import ./lens { Point, middle_of }
 
-// The parts of the walker's look that carry over from one frame to the next.
-pub data Poise { facing: F64 = 1.0, crag_height: F64 = 0.0 }
+// A walker who's held up hangs this many paces above the ground, and then takes this long to land.
+const hang_height = 0.7
+const fall_seconds = 0.16
+
+// The parts of the walker's look that carry over from one frame to the next. `hang` is 1 while
+// they hang, and goes to 0 as they land.
+pub data Poise { facing: F64 = 1.0, crag_height: F64 = 0.0, hang: F64 = 0.0 }
 
 pub fn Poise.advance(edit self, seconds: F64, game: Game) {
   world = game.world
@@ -20,6 +25,12 @@ pub fn Poise.advance(edit self, seconds: F64, game: Game) {
   is_rough = is_afloat(game) or world.country.word_at(world.walker).footing == :steep
   wanted = if world.companion == :goat and is_rough { 1.15 } else { 0.0 }
   @crag_height += (wanted - @crag_height) * (1.0 - (-12.0 * seconds).exp())
+
+  if not game.is_held_up {
+    @hang = max(@hang - seconds / fall_seconds, 0.0)
+  } else if game.flight.progress() >= 0.5 {
+    @hang = 1.0
+  }
 }
 
 // Where the walker is on the ground, part of the way through a stride.
@@ -41,7 +52,8 @@ pub fn draw(frame: Frame, game: Game, poise: Poise) {
     frame.stand(frame.stamps.piece(:crag), foot, poise.crag_height * pace * 1.33)
   }
 
-  hop = 1.1 * (pi * game.flight.progress()).sin() + 0.08 * (pi * game.stride.progress()).sin()
+  hop = max(1.1 * (pi * game.flight.progress()).sin(), hang_height * (pi / 2.0 * poise.hang).sin())
+    + 0.08 * (pi * game.stride.progress()).sin()
   at = foot - vec2(0.0, (poise.crag_height + hop) * pace)
   frame.placed(
     at,
@@ -68,7 +80,7 @@ fn tumble(game: Game) -> F64 {
 
 // This draws in paces, with the feet at the origin.
 fn draw_party(frame: Frame, game: Game) {
-  child: Piece = if game.flight.is_running() or game.giggle.is_running() or game.call.is_running() {
+  child: Piece = if game.is_in_air() or game.giggle.is_running() or game.call.is_running() {
     :child_reaching
   } else {
     :child
