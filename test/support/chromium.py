@@ -37,7 +37,8 @@ class Tab:
                 return reply["result"]
 
     def run(self, script):
-        answer = self.call("Runtime.evaluate", expression=script, returnByValue=True)
+        answer = self.call(
+            "Runtime.evaluate", expression=script, returnByValue=True, awaitPromise=True)
         assert "exceptionDetails" not in answer, answer
         return answer["result"].get("value")
 
@@ -51,11 +52,14 @@ class Tab:
     def texts(self, selector):
         return self.run(f"[...document.querySelectorAll({selector!r})].map(e => e.textContent)")
 
-    def wait_for(self, selector):
+    def wait_until(self, condition):
         deadline = time.monotonic() + 120
-        while not self.texts(selector):
-            assert time.monotonic() < deadline, f"{selector} never appeared"
+        while not self.run(condition):
+            assert time.monotonic() < deadline, f"it never happened that {condition}"
             time.sleep(0.05)
+
+    def wait_for(self, selector):
+        self.wait_until(f"document.querySelector({selector!r}) != null")
 
     def click(self, selector):
         self.wait_for(selector)
@@ -63,7 +67,7 @@ class Tab:
 
 
 @contextlib.contextmanager
-def open_tab():
+def open_tab(*flags):
     handler = functools.partial(QuietHandler, directory=os.environ["SITE"])
     server = http.server.ThreadingHTTPServer(("127.0.0.1", 0), handler)
     threading.Thread(target=server.serve_forever, daemon=True).start()
@@ -79,7 +83,7 @@ def open_tab():
         browser = subprocess.Popen(
             [os.environ.get("CHROME_PATH") or "chromium", "--headless", "--no-sandbox",
              "--disable-background-networking", "--window-size=500,500",
-             "--remote-debugging-pipe", f"--user-data-dir={profile}"],
+             "--remote-debugging-pipe", f"--user-data-dir={profile}", *flags],
             preexec_fn=plumb, close_fds=False, stderr=subprocess.DEVNULL)
         os.close(its_output)
         try:
