@@ -1,12 +1,12 @@
 #!/usr/bin/env -S python3 -B
 """The picture comes back as it was when the browser's graphics restart, and the game goes on."""
-import time
 from support.chromium import open_tab
 
 GPU = ["--enable-gpu", "--use-gl=angle", "--use-angle=swiftshader", "--enable-unsafe-swiftshader",
        "--ignore-gpu-blocklist", "--enable-gpu-rasterization"]
 
 # This hops when it's told to, and pauses when that rope has been swept, however slow the frames.
+# Setting stopped_at holds the game still while it's in play.
 PLAYER = """{
   const press = key => document.querySelector('main').dispatchEvent(
     new KeyboardEvent('keydown', { key, bubbles: true }))
@@ -20,6 +20,8 @@ PLAYER = """{
     press('Escape')
     clearInterval(watch)
   }, 10)
+  const ask = requestAnimationFrame
+  window.requestAnimationFrame = draw => ask(time => draw(window.stopped_at ?? time))
   window.restored = 0
   addEventListener('contextrestored', event => restored += event.target.id == 'stage', true)
 }"""
@@ -56,28 +58,31 @@ def crash(tab):
     let_a_second_pass(tab)
 
 
-def expect_picture(tab, before, when):
-    worst = max(abs(was - now) for was, now in zip(before, picture(tab), strict=True))
-    assert worst <= 24, f"{when}, a square's color is out by {worst} of 255"
+# Each screen is compared whole, so this covers any canvas that's on it or is copied to it.
+def expect_recovery(tab, screen, crashes):
+    before = picture(tab)
+    for count in range(1, crashes + 1):
+        crash(tab)
+        worst = max(abs(was - now) for was, now in zip(before, picture(tab), strict=True))
+        assert worst <= 24, f"{screen}, after crash {count}, a square is out by {worst} of 255"
 
 
 with open_tab(*GPU) as tab:
     tab.call("Emulation.setDeviceMetricsOverride",
-             width=800, height=520, deviceScaleFactor=1, mobile=False)
-    tab.call("Emulation.setEmulatedMedia",
-             features=[{"name": "prefers-reduced-motion", "value": "reduce"}])
+             width=780, height=440, deviceScaleFactor=1, mobile=False)
     tab.visit(PLAYER)
     tab.click(".go")
     tab.wait_for(".hem.back")
     tab.wait_for(".welcome")
-    tab.run("document.querySelector('.welcome').style.opacity = 0")
-    for _ in range(3):
-        let_a_second_pass(tab)
+    tab.run("stopped_at = performance.now(); document.querySelector('.welcome').style.opacity = 0")
+    tab.wait_until("document.querySelector('.toast') == null")
+    let_a_second_pass(tab)
+    expect_recovery(tab, "paused", crashes=2)
 
-    before = picture(tab)
-    for count in [1, 2]:
-        crash(tab)
-        expect_picture(tab, before, f"after crash {count}")
+    for screen, button in [("in play", ".go"), ("in the book", ".tools button")]:
+        tab.click(button)
+        let_a_second_pass(tab)
+        expect_recovery(tab, screen, crashes=1)
 
     tab.click(".go")
     tab.wait_for(".tally")
