@@ -66,13 +66,20 @@ view Ribbons() {
 }
 
 view Swatch(word: Word) {
+  fn print(canvas: HTMLCanvasElement) {
+    if canvas.get_context("2d") is some(pen) { print_swatch(pen, word) }
+  }
+
   if session.game.found.has(word) {
     <li class="found">
       <canvas
         width="240"
         height="160"
         aria-hidden="true"
-        on.mount={if element.get_context("2d") is some(pen) { print_swatch(pen, word) }}
+        on.mount={
+          print(element)
+          element.on_contextrestored(_ => print(element))
+        }
       ></canvas>
       {word.name}
     </li>

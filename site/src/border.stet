@@ -46,12 +46,17 @@ view Lines(hem: Hem) {
 }
 
 pub view Emblem(word: Word) {
+  fn print(canvas: HTMLCanvasElement) {
+    if canvas.get_context("2d") is some(pen) { print_square(pen, motif(word), 0, 0, 80) }
+  }
+
   <canvas
     width="80"
     height="80"
     aria-hidden="true"
     on.mount={
-      if element.get_context("2d") is some(pen) { print_square(pen, motif(word), 0, 0, 80) }
+      print(element)
+      element.on_contextrestored(_ => print(element))
     }
   ></canvas>
 }

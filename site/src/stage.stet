@@ -13,6 +13,7 @@ const most_slow_frames = 45
 const slow_frame_ms = 36
 
 var densest = 2.0
+var needs_reprint = false
 
 pub view Stage() {
   <canvas
@@ -36,6 +37,7 @@ fn lead(event: PointerEvent) {
 
 fn animate(canvas: HTMLCanvasElement) {
   pen = canvas.get_context("2d", alpha: false) else return
+  canvas.on_contextrestored(_ => @needs_reprint = true)
   var scene = fit_scene(canvas), games_shown = session.games_loaded, slow_frames = 0
   var last_frame = (await Window.next_frame()).floor()
   loop {
@@ -50,6 +52,11 @@ fn animate(canvas: HTMLCanvasElement) {
     if measure(canvas) != scene.screen or games_shown != session.games_loaded {
       scene = fit_scene(canvas)
       games_shown = session.games_loaded
+    }
+
+    if @needs_reprint {
+      scene.reprint()
+      @needs_reprint = false
     }
 
     is_calm = Window.matches_media("(prefers-reduced-motion: reduce)")

@@ -4,6 +4,7 @@ import ../art/portraits { Girl }
 import ../art/press { Pen }
 import ../art/stamps { Stamps }
 import ../rules/game { Event, Game }
+import ../rules/spot { home }
 import ../rules/words { Rope }
 import ./cloth
 import ./flags
@@ -19,11 +20,21 @@ import ./walker { Poise }
 // `density` is how many of the canvas's pixels there are across each of the page's.
 pub data Screen { width: F64, height: F64, density: F64 }
 
+// All that's printed once, and then copied into each frame.
+type Prints { stamps: Stamps, backdrop: HTMLCanvasElement, portraits: List<Portrait> }
+
+fn Prints.new(screen: Screen) -> Prints {
+  lens = Lens(screen.width, screen.height, middle_of(home))
+  Prints {
+    stamps: Stamps(lens.pace * 1.15 * screen.density),
+    backdrop: sky.print_sky(lens, screen.density),
+    portraits: Girl.all.map(girl => Portrait(girl, lens, screen.density)),
+  }
+}
+
 pub type Scene {
   pub readonly screen: Screen,
-  stamps: Stamps,
-  backdrop: HTMLCanvasElement,
-  portraits: List<Portrait>,
+  prints: Prints,
   focus: Point,
   aims: Aims,
   bursts: Bursts = Map(),
@@ -34,16 +45,11 @@ pub type Scene {
 }
 
 pub fn Scene.new(screen: Screen, game: Game) -> Scene {
-  lens = Lens(screen.width, screen.height, middle_of(game.world.walker))
-  Scene {
-    screen,
-    stamps: Stamps(lens.pace * 1.15 * screen.density),
-    backdrop: sky.print_sky(lens, screen.density),
-    portraits: Girl.all.map(girl => Portrait(girl, lens, screen.density)),
-    focus: lens.focus,
-    aims: Aims(game),
-  }
+  Scene { screen, prints: Prints(screen), focus: middle_of(game.world.walker), aims: Aims(game) }
 }
+
+// When a browser's graphics restart, it hands every canvas back blank.
+pub fn Scene.reprint(edit self) { @prints = Prints(@screen) }
 
 // With `is_calm`, nothing moves that doesn't have to.
 pub fn Scene.advance(edit self, seconds: F64, game: Game, events: [Event], is_calm: Bool) {
@@ -57,13 +63,13 @@ pub fn Scene.advance(edit self, seconds: F64, game: Game, events: [Event], is_ca
 
 pub fn Scene.draw(self, pen: Pen, game: Game) {
   lens = Lens(@screen.width, @screen.height, @focus)
-  frame = Frame { pen, lens, stamps: @stamps, seconds: @seconds }
+  frame = Frame { pen, lens, stamps: @prints.stamps, seconds: @seconds }
   pen.set_transform(@screen.density, 0, 0, @screen.density, 0, 0)
   pen.line_cap = :round
   pen.line_join = :round
 
-  sky.draw(frame, @backdrop)
-  for portrait in @portraits { portrait.draw(frame, game, @cheer > 0.0) }
+  sky.draw(frame, @prints.backdrop)
+  for portrait in @prints.portraits { portrait.draw(frame, game, @cheer > 0.0) }
   sky.draw_low_clouds(frame)
 
   words = cloth.in_sight(lens, game.world.country)
