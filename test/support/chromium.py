@@ -1,5 +1,6 @@
 """Drives the built site in Chromium, for faults that a page test can't cause."""
-import contextlib, fcntl, functools, http.server, json, os, subprocess, tempfile, threading, time
+import contextlib, fcntl, functools, http.server, json, os, signal, subprocess, tempfile
+import threading, time
 
 
 class QuietHandler(http.server.SimpleHTTPRequestHandler):
@@ -67,10 +68,17 @@ class Tab:
 
 
 @contextlib.contextmanager
-def open_tab(*flags):
+def open_device():
+    """Gives a function that starts the browser, each time with what it saved before."""
     handler = functools.partial(QuietHandler, directory=os.environ["SITE"])
     server = http.server.ThreadingHTTPServer(("127.0.0.1", 0), handler)
     threading.Thread(target=server.serve_forever, daemon=True).start()
+    with tempfile.TemporaryDirectory(ignore_cleanup_errors=True) as profile:
+        yield functools.partial(start_browser, f"http://127.0.0.1:{server.server_port}/", profile)
+
+
+@contextlib.contextmanager
+def start_browser(address, profile, *flags, ends_killed=False):
     (its_input, commands), (replies, its_output) = os.pipe(), os.pipe()
 
     # Chromium reads commands from descriptor 3, and replies on 4.
@@ -79,15 +87,26 @@ def open_tab(*flags):
         os.dup2(ends[0], 3)
         os.dup2(ends[1], 4)
 
-    with tempfile.TemporaryDirectory(ignore_cleanup_errors=True) as profile:
-        browser = subprocess.Popen(
-            [os.environ.get("CHROME_PATH") or "chromium", "--headless", "--no-sandbox",
-             "--disable-background-networking", "--window-size=500,500",
-             "--remote-debugging-pipe", f"--user-data-dir={profile}", *flags],
-            preexec_fn=plumb, close_fds=False, stderr=subprocess.DEVNULL)
-        os.close(its_output)
-        try:
-            yield Tab(commands, replies, f"http://127.0.0.1:{server.server_port}/")
-        finally:
-            browser.terminate()
-            browser.wait()
+    browser = subprocess.Popen(
+        [os.environ.get("CHROME_PATH") or "chromium", "--headless", "--no-sandbox",
+         "--disable-background-networking", "--window-size=500,500",
+         "--remote-debugging-pipe", f"--user-data-dir={profile}", *flags],
+        preexec_fn=plumb, close_fds=False, stderr=subprocess.DEVNULL, start_new_session=True)
+    os.close(its_output)
+    try:
+        tab = Tab(commands, replies, address)
+        yield tab
+        if not ends_killed:
+            tab.send("Browser.close")
+            browser.wait(60)
+    finally:
+        # The group has just this browser's processes, any of which might finish a save.
+        with contextlib.suppress(ProcessLookupError):
+            os.killpg(browser.pid, signal.SIGKILL)
+        browser.wait()
+
+
+@contextlib.contextmanager
+def open_tab(*flags):
+    with open_device() as start, start(*flags) as tab:
+        yield tab

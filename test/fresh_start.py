@@ -1,0 +1,61 @@
+#!/usr/bin/env -S python3 -B
+"""Once the page has shown a fresh start, nothing from before it comes back."""
+import time
+from support.chromium import open_device
+from support.game import FAULTS, land_lines, open_book, play_until, until_mended
+
+SAVE = """
+  localStorage.journey = '{"found":["boat","goat","bay","tray"],"best_streak":3}'
+  localStorage.dares = '{"records":{"ribbon:1":"tray"}}'
+"""
+OLD = ["4 of 42", "Dare 2", "1 ribbon", "slowly · best 3", "Your goat can climb anything.At home"]
+FRESH = ["2 of 42", "Dare 1", "0 ribbons", "slowly · best 0", "Your boat can cross water.At home"]
+
+
+def look(tab):
+    """Gives the prizes and the place, and leaves the book open."""
+    tab.click(".go")
+    tab.wait_for(".tally")
+    labels = tab.texts(".tally small, .situation")
+    swatches = tab.texts(".tools .wide-only")
+    tab.click(".tools button")
+    tab.wait_for(".book")
+    return swatches + tab.texts(".book .dare small, .book h3") + labels
+
+
+def ask_to_forget(tab):
+    """Gives whether the page showed a fresh start. Otherwise it has said that it couldn't."""
+    tab.click(".book footer button")
+    tab.click("dialog.confirm .danger")
+    tab.wait_until("""document.querySelector('.welcome') != null
+      || document.body.textContent.includes("couldn't start afresh")""")
+    return tab.texts(".welcome") != []
+
+
+with open_device() as start:
+    with start() as tab:
+        tab.visit(SAVE)
+        fresh_land = land_lines(tab)
+        play_until(tab, "back")
+        tab.visit()
+        old_land = land_lines(tab)
+        assert old_land != fresh_land and look(tab) == OLD
+
+        tab.visit(until_mended(*FAULTS[0]))
+        open_book(tab)
+        is_fresh = ask_to_forget(tab)
+        time.sleep(1)
+        tab.visit()
+        found = (land_lines(tab), look(tab))
+        assert found == ((fresh_land, FRESH) if is_fresh else (old_land, OLD)), found
+
+    with start(ends_killed=True) as tab:
+        tab.visit()
+        assert look(tab) == OLD
+        assert ask_to_forget(tab)
+        time.sleep(2)
+
+    with start() as tab:
+        tab.visit()
+        found = (land_lines(tab), look(tab))
+        assert found == (fresh_land, FRESH), f"after the browser was killed: {found}"
