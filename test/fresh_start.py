@@ -2,7 +2,7 @@
 """Once the page has shown a fresh start, nothing from before it comes back."""
 import time
 from support.chromium import open_device
-from support.game import FAULTS, land_lines, open_book, play_until, until_mended
+from support.game import FAULTS, land_lines, play_until, until_mended
 
 SAVE = """
   localStorage.journey = '{"found":["boat","goat","bay","tray"],"best_streak":3}'
@@ -41,13 +41,22 @@ with open_device() as start:
         old_land = land_lines(tab)
         assert old_land != fresh_land and look(tab) == OLD
 
-        tab.visit(until_mended(*FAULTS[0]))
-        open_book(tab)
-        is_fresh = ask_to_forget(tab)
-        time.sleep(1)
-        tab.visit()
-        found = (land_lines(tab), look(tab))
-        assert found == ((fresh_land, FRESH) if is_fresh else (old_land, OLD)), found
+        # Storage fails at each of its steps, from the start of the visit or just before the yes.
+        faults = [(fault, None) for fault in FAULTS] + [(None, fault) for fault in FAULTS[1:]]
+        for early, late in faults:
+            tab.visit(until_mended(*early) if early else "")
+            assert look(tab) == OLD
+            tab.run(until_mended(*late) if late else "")
+            assert not ask_to_forget(tab), f"a fresh start was shown despite {early or late}"
+
+            # Nothing is left waiting to be forgotten once storage works.
+            tab.run("mend()")
+            tab.click(".book .go")
+            assert tab.texts(".tally small, .situation") == OLD[3:]
+            tab.click("[aria-label=Pause]")
+            time.sleep(1.5)
+            tab.visit()
+            assert (land_lines(tab), look(tab)) == (old_land, OLD)
 
     with start(ends_killed=True) as tab:
         tab.visit()
@@ -55,7 +64,9 @@ with open_device() as start:
         assert ask_to_forget(tab)
         time.sleep(2)
 
-    with start() as tab:
-        tab.visit()
-        found = (land_lines(tab), look(tab))
-        assert found == (fresh_land, FRESH), f"after the browser was killed: {found}"
+    # Each of these is killed too, so that it can't mend the save for the next.
+    for first_script in [until_mended(*FAULTS[0]), ""]:
+        with start(ends_killed=True) as tab:
+            tab.visit(first_script)
+            found = (land_lines(tab), look(tab))
+            assert found == (fresh_land, FRESH), f"after a kill, with {first_script!r}: {found}"
