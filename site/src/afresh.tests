@@ -93,12 +93,18 @@ test "a tab that couldn't save brings nothing back after another has started afr
   clear_a_called_rope(first)
   first.press("escape")
   second = start_game()
+  first.set_storage_full(false)
+
+  // Once this step is saved, the first tab stops trying, and holds its records for its next save.
+  second.press("down")
+  wait(100ms)
   ask_to_forget(second)
   expect second.is_visible("Jump in")
-  first.set_storage_full(false)
   first.click("Carry on")
+  first.press("right")
+  wait(100ms)
   expect text_of(first, ".tally small, .dare .number") == "slowly · best 0|Dare 1"
   first.press("escape")
   wait(1100ms)
-  expect next_visit(second) == fresh_game
+  expect next_visit(second) == fresh_game.replace("At home", "1 east of home")
 }

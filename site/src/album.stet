@@ -1,14 +1,18 @@
 // What this browser keeps between visits.
+import browser
 import json { Json }
 import storage
 import ./rules/dare { Dare }
+import ./rules/era { era_of, key_in, records_in }
 import ./rules/game { Event, Game }
 import ./rules/keepsake {
   Journey, dare_records, journey_of, restore, square_digits, square_key, squares_touched,
 }
 import ./rules/spot { home }
 
-data Spare { records: Map<Text, Text> = Map() }
+const records_name = "country"
+
+data Spare { records: Map<Text, Text> = Map(), era: Int = 0 }
 
 Spare is Json
 
@@ -22,12 +26,15 @@ live journey =
 
 // These are the squares of land, the prizes, the ribbons and the dare.
 live records =
-  storage.records<Text>("country", shows_notice: false, on.outside_change: @is_stale = true)
+  storage.records<Text>(records_name, shows_notice: false, on.outside_change: @is_stale = true)
 
 // Like the swatches, the ribbons and the dare have a second copy, for a visit that can't read the
 // records. It isn't in the journey, which is rewritten at every step.
 live spare =
   storage.slot("dares", Spare {}, shows_notice: false, on.outside_change: @is_stale = true)
+
+// The era of the game that this tab last loaded.
+var loaded_era = 0
 
 // The dare as this tab last saved it, if it has since it loaded.
 var kept_dare: Dare? = none
@@ -42,14 +49,48 @@ pub live warning: Text? = if @records.is_unavailable {
   none
 }
 
-pub live is_ready = not @records.is_loading
+// A killed browser can set both slots back to before a fresh start, and the next visit may not be
+// able to read the records that say so. So each era is also noted as the name of an empty cache.
+const era_note = "fresh start"
+var noted_era = 0
+
+pub fn open() {
+  await until not @records.is_loading
+  if not @records.is_unavailable or not window.supports("caches") { return }
+  names = await window.caches.keys() catch _ { return }
+  @noted_era = names.filter(name => name.ends_with(era_note)).map(name => era_of(name)).max() else 0
+}
+
+// The records have the era too, so a browser that has no caches can still start afresh.
+fn note_era(era: Int) {
+  if not window.supports("caches") { return }
+  _ = await window.caches.open(key_in(era, era_note)) catch _ { return }
+}
+
+fn latest_era() -> Int {
+  var latest = max(@noted_era, max(@journey.value.era, @spare.value.era))
+  for key, _ in @records.all { latest = max(latest, era_of(key)) }
+  latest
+}
 
 pub fn load() -> Game {
   @is_stale = false
-  saved = @journey.value.with_prizes(@records.all.keys())
+  @loaded_era = latest_era()
+  erase_before(@loaded_era)
+  kept = records_in(@loaded_era, @records.all)
+  saved = @journey.value.with_prizes(kept.keys())
   @best_streak = saved.best_streak
   @kept_dare = none
-  restore(saved, @records.all, spare: @spare.value.records)
+  restore(saved, kept, spare: @spare.value.records)
+}
+
+fn erase_before(era: Int) {
+  for key in @records.all.keys() {
+    if era_of(key) < era { @records.remove(key) }
+  }
+
+  if @journey.value.era < era { @journey.set(Journey { era }) }
+  if @spare.value.era < era { @spare.set(Spare { era }) }
 }
 
 // Saves whatever these events have changed.
@@ -64,10 +105,10 @@ pub fn keep(game: Game, events: [Event]) {
   if touched.is_empty() { retry_records() }
 
   @best_streak = max(@best_streak, game.streak)
-  latest = journey_of(game, @best_streak)
+  latest = journey_of(game, @best_streak, era: @loaded_era)
   @journey.set(latest)
   for key in latest.prize_keys() {
-    if not @records.all.has(key) { save_record(key, "") }
+    if record(key) is none { save_record(key, "") }
   }
 
   keep_dare(game)
@@ -78,21 +119,23 @@ pub fn keep_dare(game: Game) {
   if @kept_dare == game.dare { return }
   @kept_dare = game.dare
   latest = dare_records(game.dare, game.ribbons)
-  @spare.set(Spare { records: latest })
+  @spare.set(Spare { records: latest, era: @loaded_era })
   for key, text in latest {
-    if @records.all.get(key) != text { save_record(key, text) }
+    if record(key) != text { save_record(key, text) }
   }
 }
 
+fn record(key: Str) -> Text? { @records.all.get(key_in(@loaded_era, key)) }
+
 // Land that couldn't be read may still be there, so nothing is saved in its place.
 fn save_record(key: Str, text: Str) {
-  if not @records.is_unavailable { @records.set(key, text) }
+  if not @records.is_unavailable { @records.set(key_in(@loaded_era, key), text) }
 }
 
 // Records that couldn't be saved go along with the next one that's set, so this sets one unchanged.
 fn retry_records() {
   key = square_key(home)
-  if @records.has_failed { save_record(key, @records.all.get(key) else "") }
+  if @records.has_failed { save_record(key, record(key) else "") }
 }
 
 // There may be room again while the game is paused, when nothing else would save.
@@ -114,8 +157,19 @@ task retry_failed_saves {
   }
 }
 
-pub fn forget() {
-  for key in @records.all.keys() { @records.remove(key) }
-  @journey.set(Journey {})
-  @spare.set(Spare {})
+// Begins a new era, so that the next load is a fresh start. Returns false, and changes nothing,
+// unless that's on disk.
+pub fn forget() -> Bool {
+  if @records.is_unavailable { return false }
+  era = latest_era() + 1
+  key = key_in(era, era_note)
+
+  // This goes round `records`, which would keep a failed save and try it again later.
+  if not await Storage.set_file("{records_name}/{key}", File([json.encode("")], key)) {
+    return false
+  }
+
+  await note_era(era)
+  @records.set(key, "")
+  true
 }

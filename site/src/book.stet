@@ -39,7 +39,13 @@ pub view SampleBook() {
       }
     </div>
     <footer>
-      <p>"The gold rope moves along each row and round again. The white rope goes back."</p>
+      if session.could_not_forget {
+        <p class="warning" role="alert">
+          "This device's storage isn't working, so the game couldn't start afresh. Nothing was forgotten."
+        </p>
+      } else {
+        <p>"The gold rope moves along each row and round again. The white rope goes back."</p>
+      }
       <button on.click={await offer_fresh_start()}>"Start afresh"</button>
     </footer>
   </dialog.Dialog>

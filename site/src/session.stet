@@ -19,6 +19,9 @@ pub var game = Game(World(Country(), home, :boat), [])
 pub var obstacle: Word? = none
 var steering = Steering()
 
+// Whether a fresh start has been refused since the book was opened.
+pub var could_not_forget = false
+
 // The picture starts over whenever this changes.
 pub var games_loaded = 0
 
@@ -32,7 +35,7 @@ fn catch_up() {
 }
 
 task open_album {
-  await until album.is_ready
+  await album.open()
   load_game()
   @phase = :waiting
 }
@@ -63,6 +66,7 @@ fn stop_listening() {
 
 pub fn open_book() {
   stop_listening()
+  @could_not_forget = false
   @phase = :reading
 }
 
@@ -82,8 +86,15 @@ task refresh_book_on_return {
   }
 }
 
-pub fn start_afresh() {
-  album.forget()
+pub action start_afresh() {
+  skip if running
+
+  @could_not_forget = false
+  if not await album.forget() {
+    @could_not_forget = true
+    return
+  }
+
   load_game()
   @phase = :waiting
 }

@@ -18,17 +18,19 @@ pub data Journey {
   companion: Text = "boat",
   found: List<Text> = [],
   best_streak: Int = 0,
+  era: Int = 0,
 }
 
 pub Journey is Json
 
-pub fn journey_of(game: Game, best_streak: Int) -> Journey {
+pub fn journey_of(game: Game, best_streak: Int, era: Int = 0) -> Journey {
   Journey {
     x: game.world.walker.x,
     y: game.world.walker.y,
     companion: game.world.companion.name,
     found: Word.all.filter(word => game.found.has(word)).map(word => "{word.name}"),
     best_streak,
+    era,
   }
 }
 
