@@ -8,8 +8,9 @@ import ./rules/spot { Spot, home }
 import ./rules/words { Word }
 
 // Every frame is really drawn, so the tests use a small window and few frames.
-pub fn open_game() -> BrowserTab {
+pub fn open_game(is_touch: Bool = false) -> BrowserTab {
   tab = open_blank_tab()
+  if is_touch { tab.add_touch_screen() }
   tab.resize(720, 480)
   tab.set_frame_rate(10)
   tab.visit("/")
@@ -17,8 +18,8 @@ pub fn open_game() -> BrowserTab {
   tab
 }
 
-pub fn start_game() -> BrowserTab {
-  tab = open_game()
+pub fn start_game(is_touch: Bool = false) -> BrowserTab {
+  tab = open_game(is_touch: is_touch)
   tab.click("Jump in")
   tab
 }
@@ -30,9 +31,9 @@ pub fn ribbons_before(number: Int) -> List<Ribbon> {
 }
 
 // Starts from a save in which this dare is open.
-pub fn start_dare(number: Int, goal: Goal, walker: Spot) -> BrowserTab {
+pub fn start_dare(number: Int, goal: Goal, walker: Spot, is_touch: Bool = false) -> BrowserTab {
   expect goal.suits(Country())
-  tab = open_game()
+  tab = open_game(is_touch: is_touch)
   records = dare_records(Dare { number, swaps: 0, goal }, ribbons_before(number))
   tab.store(:local, "dares", "\{\"records\":{json.encode(records)}\}")
   tab.store(:local, "journey", json.encode(Journey { x: walker.x, y: walker.y }))
