@@ -4,11 +4,11 @@ import test_tabs { BoundingBox, BrowserTab, css }
 import vectors { vec2 }
 import ./art/portraits { Girl }
 import ./scene/flags { pointer_place, pointer_side }
-import ./scene/flourishes { giggle_place }
+import ./scene/flourishes { cue_place, giggle_place }
 import ./scene/girls { on_screen, stature }
 import ./scene/lens { Lens, Point }
 
-pub fn box_on(stage: BoundingBox, middle: Point, half: Point) -> BoundingBox {
+fn box_on(stage: BoundingBox, middle: Point, half: Point) -> BoundingBox {
   corner = vec2(stage.x, stage.y) + middle - half
   BoundingBox { x: corner.x, y: corner.y, width: 2.0 * half.x, height: 2.0 * half.y }
 }
@@ -23,6 +23,21 @@ pub fn faces_and_walker(tab: BrowserTab) -> List<BoundingBox> {
   )
   areas.push((lens.project(lens.focus) - vec2(0.0, 1.7 * lens.pace), vec2(1.8, 2.1) * lens.pace))
   areas.map(((middle, half)) => box_on(stage, middle, half))
+}
+
+// The walker at their tallest, and "Hop!", wherever they can be. At full speed they get a pace
+// ahead of the picture.
+pub fn running_walker_and_cue(tab: BrowserTab) -> List<BoundingBox> {
+  stage = tab.bounding_box(css("#stage"))
+  lens = Lens(stage.width, stage.height, vec2(0.0, 0.0))
+  leads = List.filled_by(16, i => vec2((F64(i) * tau / 16.0).cos(), (F64(i) * tau / 16.0).sin()))
+  leads.flat_map(lead => {
+    place = lead * (1.01 / (lead.x.abs() + lead.y.abs()))
+    [
+      box_on(stage, lens.project(place) - vec2(0.0, 1.675 * lens.pace), vec2(0.85, 2.125) * lens.pace),
+      box_on(stage, cue_place(lens, place) - vec2(0.0, 0.17 * lens.pace), vec2(0.9, 0.38) * lens.pace),
+    ]
+  })
 }
 
 // Where the pointer would be, for each of sixteen headings.

@@ -7,6 +7,8 @@ import ./rules/keepsake { Journey, dare_records }
 import ./rules/spot { Spot, home }
 import ./rules/words { Word }
 
+pub const screen_sizes = [(360, 560), (375, 553), (360, 700), (800, 360), (1280, 800)]
+
 // Every frame is really drawn, so the tests use a small window and few frames.
 pub fn open_game(is_touch: Bool = false) -> BrowserTab {
   tab = open_blank_tab()

@@ -1,6 +1,8 @@
-import test_tabs { BoundingBox, BrowserTab, css, wait }
-import ./boxes { faces_and_walker, pointer_boxes }
-import ./helpers { start_game, text_of }
+import test_tabs { BoundingBox, BrowserTab, TestColor, css, wait }
+import ./boxes { faces_and_walker, pointer_boxes, running_walker_and_cue }
+import ./helpers { screen_sizes, start_dare, start_game, text_of }
+import ./rules/goal { Goal, crossing_from }
+import ./rules/spot { Spot }
 
 with test_tabs
 
@@ -21,5 +23,54 @@ test "an upright touch screen shows the pointer and both faces, and the tools ar
     expect_apart(pointer_boxes(tab), tab.bounding_boxes(css(".field button")))
     expect_apart(faces_and_walker(tab), tab.bounding_boxes(css(".dare, .tally, .tools")))
     expect_apart(tab.bounding_boxes(css(".tools")), tab.bounding_boxes(css(".dare")))
+  }
+}
+
+// This takes whatever lies over the picture, so it covers a label or a button that's added later.
+fn expect_nothing_hidden(tab: BrowserTab) {
+  over = tab.bounding_boxes(css(".field :is(button, .label, .warning)"))
+  expect_apart(over, faces_and_walker(tab) + running_walker_and_cue(tab) + pointer_boxes(tab))
+  expect_apart(over, tab.bounding_boxes(css(".hem")))
+  for i in 1..over.size { expect_apart([over[i]], over[..i]) }
+}
+
+// A mountain is in the way, the flag is far off, and the storage is full.
+test "the longest labels hide nothing, at each size, with a mouse or with touch" {
+  set_time_limit(300s)
+  is_touch = each(false, true)
+  goal = each(crossing_from(Spot { x: -18, y: 44 }), Goal.stand(Spot { x: -2, y: -4 }, :mountain))
+  tab = start_dare(501, goal, Spot { x: 139, y: -120 }, is_touch: is_touch)
+  tab.set_storage_full(true)
+  tab.press("right")
+  wait(300ms)
+  tab.key_down("left")
+  wait(500ms)
+  expect tab.has_text(css(".situation"), "change the mountain") and tab.count(css(".warning")) == 1
+  for (width, height) in screen_sizes {
+    tab.resize(width, height)
+    wait(100ms)
+    expect_nothing_hidden(tab)
+    for button in tab.bounding_boxes(css(if is_touch { ".field button" } else { ".call, .hop" })) {
+      expect button.height >= 44.0 and button.width >= 37.5
+    }
+
+    expect tab.bounding_box("Hop").width == 86.0 and tab.bounding_box("Now!").width == 78.0
+  }
+}
+
+// This line runs down the middle of a fresh game's pointer.
+fn colors_of_pointer(tab: BrowserTab) -> List<TestColor> {
+  List.filled_by(9, i => tab.color_at(css("#stage"), 453, 284.0 + 4.0 * F64(i)))
+}
+
+test "a rope passes under the pointer" {
+  set_time_limit(120s)
+  tab = start_game()
+  wait(2500ms)
+  colors = colors_of_pointer(tab)
+  tab.press("space")
+  for _ in 0..4 {
+    wait(100ms)
+    expect colors_of_pointer(tab) == colors
   }
 }

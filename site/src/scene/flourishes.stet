@@ -81,15 +81,8 @@ pub fn draw_call(frame: Frame, game: Game, poise: Poise) {
 }
 
 pub fn draw_shouts(frame: Frame, game: Game) {
-  pace = frame.lens.pace
   if game.is_time_to_hop() {
-    shout(
-      frame,
-      "Hop!",
-      frame.lens.project(walker.place(game)) + vec2(0.0, pace),
-      0.6 * pace,
-      :gold,
-    )
+    shout(frame, "Hop!", cue_place(frame.lens, walker.place(game)), 0.6 * frame.lens.pace, :gold)
   }
 
   if not game.giggle.is_running() { return }
@@ -101,6 +94,9 @@ pub fn draw_shouts(frame: Frame, game: Game) {
     }
   }
 }
+
+// The middle of the baseline of "Hop!", for a walker at this place on the ground.
+pub fn cue_place(lens: Lens, place: Point) -> Point { lens.project(place) + vec2(0.0, lens.pace) }
 
 // The baseline and the size of each "hee". They tumble down from a girl's mouth, since the dare's
 // card hangs above it, and on a short screen they begin lower still.
