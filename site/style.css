@@ -243,7 +243,7 @@
   touch-action: none;
 }
 
-/* On an upright phone this just fits between Hop, the pointer and a toast. */
+/* The pointer keeps out of this corner, by `corner` in src/scene/flags.stet. */
 .field .call {
   position: absolute;
   right: 16px;
@@ -278,18 +278,20 @@
   .overhead .dare { grid-area: 1 / 3; justify-self: start; }
 }
 
+/* On a phone that's on its side, the goat would reach the tally, so that goes to the other side. The
+   label below stops short of the pointer. */
+@media (min-width: 701px) and (min-aspect-ratio: 2 / 1) and (max-height: 520px) {
+  .overhead { grid-template: auto 1fr / minmax(0, 1fr) 38vh minmax(13rem, 1fr); }
+  .tally { grid-area: 1 / 1; justify-self: end; }
+  .overhead .warning { grid-area: 2 / 1; font-size: 0.625rem; line-height: 1.15; }
+  .overhead .dare { grid-row: span 2; }
+  .situation { max-width: calc(50% - 40vh); }
+}
+
 /* On a small phone it's between the tally and the tools, or below them if the phone's upright. */
 @media (max-width: 700px) and (orientation: landscape) {
   .overhead { inset-inline: 8px 140px; grid-template-columns: auto 1fr; }
   .overhead .warning { grid-column: 1 / -1; }
-}
-
-@media (max-width: 700px) and (orientation: portrait) {
-  .overhead { inset-inline: 8px; gap: 4px; }
-  .tally { gap: 1px; padding-block: 1px; line-height: 1; }
-  .overhead .motif { width: 2.6em; }
-  .overhead .dare { justify-self: stretch; padding-block: 1px; line-height: 1.15; }
-  .overhead .warning { position: absolute; top: 24vh; }
 }
 
 @media (max-width: 700px) {
@@ -297,6 +299,23 @@
   .tools { inset: 8px 10px auto auto; }
   .situation { max-width: calc(100% - 122px); }
   .welcome { top: auto; bottom: 8px; }
+}
+
+/* The picture makes room for these, in src/scene/lens.stet. The first row is as high as the tools
+   are on a touch screen. */
+@media (max-width: 700px) and (orientation: portrait) {
+  .overhead { inset: 4px 8px auto; grid-template-rows: minmax(44px, auto); gap: 4px; }
+  .tools { top: 4px; }
+  .tally { gap: 1px; padding-block: 1px; line-height: 1; }
+  .overhead .motif { width: 2.6em; }
+  .overhead .dare { justify-self: stretch; padding-block: 1px; line-height: 1.15; }
+  .overhead .warning { position: absolute; top: 24vh; font-size: 0.625rem; line-height: 1.1; }
+  .field :is(.call, .hop) { right: 8px; }
+}
+
+/* A short phone has room for a warning only beside the walker, between a face and the pointer. */
+@media (max-width: 700px) and (orientation: portrait) and (max-height: 690px) {
+  .overhead .warning { top: 162px; left: 0; width: 76px; padding-inline: 1px; border-radius: 8px; }
 }
 
 /* The chant. Its letters shrink as a verse grows, but only to 10px. After that the lines wrap, and

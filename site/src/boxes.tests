@@ -34,8 +34,16 @@ pub fn running_walker_and_cue(tab: BrowserTab) -> List<BoundingBox> {
   leads.flat_map(lead => {
     place = lead * (1.01 / (lead.x.abs() + lead.y.abs()))
     [
-      box_on(stage, lens.project(place) - vec2(0.0, 1.675 * lens.pace), vec2(0.85, 2.125) * lens.pace),
-      box_on(stage, cue_place(lens, place) - vec2(0.0, 0.17 * lens.pace), vec2(0.9, 0.38) * lens.pace),
+      box_on(
+        stage,
+        lens.project(place) - vec2(0.0, 1.675 * lens.pace),
+        vec2(0.85, 2.125) * lens.pace,
+      ),
+      box_on(
+        stage,
+        cue_place(lens, place) - vec2(0.0, 0.17 * lens.pace),
+        vec2(0.9, 0.38) * lens.pace,
+      ),
     ]
   })
 }

@@ -1,8 +1,11 @@
+import json
 import test_tabs { BoundingBox, BrowserTab, TestColor, css, wait }
 import ./boxes { faces_and_walker, pointer_boxes, running_walker_and_cue }
 import ./helpers { screen_sizes, start_dare, start_game, text_of }
 import ./rules/goal { Goal, crossing_from }
-import ./rules/spot { Spot }
+import ./rules/keepsake { Journey }
+import ./rules/spot { Spot, home }
+import ./rules/words { Word }
 
 with test_tabs
 
@@ -34,12 +37,15 @@ fn expect_nothing_hidden(tab: BrowserTab) {
   for i in 1..over.size { expect_apart([over[i]], over[..i]) }
 }
 
-// A mountain is in the way, the flag is far off, and the storage is full.
+// A mountain is in the way, the flag is far off, and the book and the storage are full.
 test "the longest labels hide nothing, at each size, with a mouse or with touch" {
   set_time_limit(300s)
   is_touch = each(false, true)
   goal = each(crossing_from(Spot { x: -18, y: 44 }), Goal.stand(Spot { x: -2, y: -4 }, :mountain))
-  tab = start_dare(501, goal, Spot { x: 139, y: -120 }, is_touch: is_touch)
+  tab = start_dare(501, goal, home, is_touch: is_touch)
+  found = Word.all.map(word => "{word.name}")
+  tab.store(:local, "journey", json.encode(Journey { x: 139, y: -120, found, best_streak: 1000 }))
+  tab.click("Carry on")
   tab.set_storage_full(true)
   tab.press("right")
   wait(300ms)

@@ -11,6 +11,7 @@ import ./lens { Lens, Point, middle_of }
 // These are in paces.
 const flag_side = 2.5
 pub const pointer_side = 1.2
+const pointer_reach = 2.5
 
 // These are the two radii of a garland's middle line, and its thickness.
 const garland_radii = vec2(0.62, 0.48)
@@ -20,6 +21,7 @@ const garland_width = 0.36
 // where "Now!" stands on Hop, they reach higher.
 const labels_height = 100.0
 const corner = vec2(100.0, 150.0)
+const tools_height = 60.0
 
 pub fn draw(frame: Frame, game: Game) {
   for flag in flags_of(game) { draw_flag(frame, flag) }
@@ -82,10 +84,14 @@ fn is_in_sight(lens: Lens, flag: Spot) -> Bool {
 
 // The pointer keeps to the walker's left or right. A hop fills the room above them, and on a small
 // screen the labels fill the room below. It takes the side that it points to, unless a garland is
-// there. Flags are too far apart for both sides to have one.
+// there. Flags are too far apart for both sides to have one. It stops short of the buttons.
 pub fn pointer_place(lens: Lens, heading: Point, flags: [Spot]) -> Point {
-  level = lens.project(lens.focus) + vec2(0.0, heading.y - 0.5) * lens.pace
-  aside = vec2(if heading.x < 0.0 { -2.5 } else { 2.5 }, 0.0) * lens.pace
+  var level = lens.project(lens.focus) + vec2(0.0, heading.y - 0.5) * lens.pace
+  radius = pointer_side * lens.pace / 2.0
+  is_over_corner = level.x + pointer_reach * lens.pace + radius > lens.width - corner.x
+  level.y =
+    min(level.y, lens.height - (if is_over_corner { corner.y } else { tools_height }) - radius)
+  aside = vec2(if heading.x < 0.0 { -pointer_reach } else { pointer_reach }, 0.0) * lens.pace
   is_taken = flags.any(flag => is_over_garland(lens, level + aside, flag))
   if is_taken { level - aside } else { level + aside }
 }
@@ -101,7 +107,7 @@ fn is_over_garland(lens: Lens, pointer: Point, flag: Spot) -> Bool {
 }
 
 test "a flag that counts as in sight is on the screen, and the walker's neighbors all count" {
-  (width, height) = each((322.0, 640.0), (762.0, 300.0), (1219.0, 699.0))
+  (width, height) = each((322.0, 500.0), (322.0, 640.0), (762.0, 300.0), (1219.0, 699.0))
   lens = Lens(width, height, vec2(0.0, 0.0))
   for y in -20..=20 {
     for x in -20..=20 {
@@ -122,7 +128,7 @@ test "on a phone that's on its side, a flag behind the call button isn't in sigh
 // The picture lags behind a walker who's moving. The flag may be behind them, as when a try begins.
 test "the pointer never touches a garland, wherever it points" {
   set_time_limit(120s)
-  (width, height) = each((322.0, 640.0), (762.0, 300.0), (1219.0, 699.0))
+  (width, height) = each((322.0, 500.0), (322.0, 640.0), (762.0, 300.0), (1219.0, 699.0))
   lens = Lens(width, height, each(vec2(0.0, 0.0), vec2(0.4, 0.0), vec2(-0.7, 0.3)))
   for y in -4..=4 {
     for x in -6..=6 {

@@ -95,8 +95,12 @@ pub fn draw_shouts(frame: Frame, game: Game) {
   }
 }
 
-// The middle of the baseline of "Hop!", for a walker at this place on the ground.
-pub fn cue_place(lens: Lens, place: Point) -> Point { lens.project(place) + vec2(0.0, lens.pace) }
+// The middle of the baseline of "Hop!", for a walker at this place on the ground. It follows them
+// only half a pace to either side, since a phone's buttons are just beyond.
+pub fn cue_place(lens: Lens, place: Point) -> Point {
+  below = lens.project(place) + vec2(0.0, lens.pace)
+  vec2(below.x.clamp((lens.width - lens.pace) / 2.0, (lens.width + lens.pace) / 2.0), below.y)
+}
 
 // The baseline and the size of each "hee". They tumble down from a girl's mouth, since the dare's
 // card hangs above it, and on a short screen they begin lower still.

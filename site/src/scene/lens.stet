@@ -7,8 +7,19 @@ import ../rules/spot { Spot }
 pub type Point = Vec2<F64>
 
 // These are fractions of the screen's height.
-const horizon_level = 0.38
+const usual_horizon_level = 0.38
+const lowest_horizon_level = 0.45
 pub const focus_level = 0.68
+
+// On an upright phone, style.css has labels right across the top of the picture, and along its
+// bottom. These are in pixels. The sky has to be deep enough for the girls to stand below the top
+// ones.
+const widest_phone = 648.0
+const phone_sky_depth = 243.0
+const phone_labels_height = 76.0
+
+// "Hop!" reaches this many paces below the focus, when the walker is running south.
+const cue_reach = 2.1
 
 // How much shorter than it is wide a spot looks, at the focus.
 const tilt = 0.8
@@ -18,22 +29,33 @@ pub data Lens {
   height: F64,
   // The place on the ground that the picture is centered on.
   focus: Point,
-  // How many pixels wide a pace is there.
+  horizon_level: F64,
+  // How many pixels wide a pace is at the focus.
   pace: F64,
   // How many paces it is from there to the horizon.
   sight: F64,
 }
 
 pub fn Lens.new(width: F64, height: F64, focus: Point) -> Lens {
-  pace = min(width / 6.5, (width / 19.0).clamp(height / 9.4, height / 7.5))
+  var pace = min(width / 6.5, (width / 19.0).clamp(height / 9.4, height / 7.5))
+  var horizon_level = usual_horizon_level
+  if is_upright_phone(width, height) {
+    room = (1.0 - focus_level) * height - phone_labels_height
+    pace = min(pace, max(room / cue_reach, height / 14.0))
+    horizon_level = (phone_sky_depth / height).clamp(usual_horizon_level, lowest_horizon_level)
+  }
+
   Lens {
     width,
     height,
     focus,
+    horizon_level,
     pace,
     sight: 2.0 * (focus_level - horizon_level) * height / (tilt * pace),
   }
 }
+
+pub fn is_upright_phone(width: F64, height: F64) -> Bool { width < min(height, widest_phone) }
 
 pub fn middle_of(spot: Spot) -> Point { vec2(F64(spot.x), F64(spot.y)) }
 
@@ -58,7 +80,7 @@ pub fn Lens.project(self, ground: Point) -> Point {
 }
 
 // How far down the screen the horizon is, this many pixels to either side of the middle.
-pub fn Lens.horizon_at(self, across: F64) -> F64 { @drooped(horizon_level * @height, across) }
+pub fn Lens.horizon_at(self, across: F64) -> F64 { @drooped(@horizon_level * @height, across) }
 
 fn Lens.drooped(self, level: F64, across: F64) -> F64 {
   out = across / max(@width / 2.0, 0.7 * @height)
@@ -67,10 +89,8 @@ fn Lens.drooped(self, level: F64, across: F64) -> F64 {
 
 // The first and last rows that show.
 pub fn Lens.rows(self) -> (Int, Int) {
-  (
-    @horizon_row().round().to_int_clamped(),
-    (@focus.y + 0.42 * @sight + 1.2).floor().to_int_clamped(),
-  )
+  to_bottom = @sight * (((1.0 - @horizon_level) / (focus_level - @horizon_level)).sqrt() - 1.0)
+  (@horizon_row().round().to_int_clamped(), (@focus.y + to_bottom + 1.1).floor().to_int_clamped())
 }
 
 // The first and last columns that show in a row.
@@ -80,7 +100,8 @@ pub fn Lens.columns(self, row: Int) -> (Int, Int) {
 }
 
 test "the rows and columns reach the edges of any screen" (x: i8, y: i8) {
-  (width, height) = each((1280.0, 700.0), (350.0, 720.0), (820.0, 300.0), (3400.0, 1300.0))
+  (width, height) =
+    each((1280.0, 700.0), (350.0, 720.0), (322.0, 500.0), (820.0, 300.0), (3400.0, 1300.0))
   lens = Lens(width, height, vec2(F64(x), F64(y)) / 7.0)
   (first_row, last_row) = lens.rows()
   expect lens.project(vec2(lens.focus.x, F64(last_row) + 0.5)).y >= height

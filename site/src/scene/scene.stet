@@ -80,7 +80,6 @@ pub fn Scene.draw(self, pen: Pen, game: Game) {
 
   flags.draw(frame, game)
   flourishes.draw_cue(frame, game)
-  flags.draw_pointer(frame, game)
   for rope in Rope.all {
     if not is_in_front(game, rope) { @aims.draw_rope(frame, game, rope) }
   }
@@ -91,6 +90,7 @@ pub fn Scene.draw(self, pen: Pen, game: Game) {
     if is_in_front(game, rope) { @aims.draw_rope(frame, game, rope) }
   }
 
+  flags.draw_pointer(frame, game)
   if @cheer > 0.0 { flourishes.draw_cheer(frame) }
   flourishes.draw_shouts(frame, game)
 }

@@ -51,7 +51,9 @@ pub fn draw(frame: Frame, sky: HTMLCanvasElement) {
 }
 
 // These pass in front of the girls' skirts.
-pub fn draw_low_clouds(frame: Frame) { draw_clouds(frame, [0.46, 0.43, 0.47, 0.44], 9.0) }
+pub fn draw_low_clouds(frame: Frame) {
+  draw_clouds(frame, [0.08, 0.05, 0.09, 0.06].map(drop => frame.lens.horizon_level + drop), 9.0)
+}
 
 // Each level is a fraction of the screen's height.
 fn draw_clouds(frame: Frame, levels: [F64], pixels_a_second: F64) {
