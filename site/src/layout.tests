@@ -80,3 +80,19 @@ test "a rope passes under the pointer" {
     expect colors_of_pointer(tab) == colors
   }
 }
+
+test "three new swatches on an upright phone leave “Hop!” and the walker in sight" {
+  set_time_limit(120s)
+  tab = start_game()
+  tab.resize(360, 700)
+  tab.press("e")
+  wait(300ms)
+  tab.press("space")
+  tab.key_down("right")
+  wait(800ms)
+  tab.key_up("right")
+  tab.press("e")
+  wait(200ms)
+  expect text_of(tab, ".toast") == "New swatch: goat|New swatch: snake|New swatch: lake"
+  expect_apart(tab.bounding_boxes(css(".toast")), running_walker_and_cue(tab))
+}
