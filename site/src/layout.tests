@@ -1,7 +1,7 @@
 import json
 import test_tabs { BoundingBox, BrowserTab, TestColor, css, wait }
 import ./boxes { faces_and_walker, pointer_boxes, running_walker_and_cue }
-import ./helpers { screen_sizes, start_dare, start_game, text_of }
+import ./helpers { open_game, screen_sizes, start_dare, start_game, text_of }
 import ./rules/goal { Goal, crossing_from }
 import ./rules/keepsake { Journey }
 import ./rules/spot { Spot, home }
@@ -31,7 +31,7 @@ test "an upright touch screen shows the pointer and both faces, and the tools ar
 
 // This takes whatever lies over the picture, so it covers a label or a button that's added later.
 fn expect_nothing_hidden(tab: BrowserTab) {
-  over = tab.bounding_boxes(css(".field :is(button, .label, .warning)"))
+  over = tab.bounding_boxes(css(".field :is(button, .label, .warning), .toast"))
   expect_apart(over, faces_and_walker(tab) + running_walker_and_cue(tab) + pointer_boxes(tab))
   expect_apart(over, tab.bounding_boxes(css(".hem")))
   for i in 1..over.size { expect_apart([over[i]], over[..i]) }
@@ -95,4 +95,48 @@ test "three new swatches on an upright phone leave “Hop!” and the walker in 
   wait(200ms)
   expect text_of(tab, ".toast") == "New swatch: goat|New swatch: snake|New swatch: lake"
   expect_apart(tab.bounding_boxes(css(".toast")), running_walker_and_cue(tab))
+}
+
+// The walker begins on a mountain, since a fountain has the longest notice.
+test "a full stack of notices hides nothing, at each size, with a mouse or with touch" {
+  set_time_limit(200s)
+  tab = start_dare(1, :stand(home, :hay), Spot { x: 84, y: 3 }, is_touch: each(false, true))
+  tab.set_storage_full(true)
+  tab.press("e")
+  wait(300ms)
+  tab.press("space")
+  wait(300ms)
+  tab.press("right")
+  wait(500ms)
+  for (width, height) in screen_sizes {
+    tab.resize(width, height)
+    wait(100ms)
+    expect tab.count(css(".toast")) == 3 and tab.is_visible("New swatch: fountain")
+    expect_nothing_hidden(tab)
+  }
+}
+
+// These digits make each step a different word, and the called rope brings two more at once.
+test "however many swatches come at once, each is named for half a second, and nothing is hidden" {
+  set_time_limit(200s)
+  tab = open_game()
+  tab.resize(360, 560)
+  tab.store_file("country/0,0", "\"{"01230".repeat(13)}\"".bytes)
+  tab.reload()
+  tab.click("Jump in")
+  tab.press("e")
+  tab.key_down("right")
+  var notices = List<Text>()
+  for frame in 0..25 {
+    if frame == 3 { tab.press("space") }
+    if frame == 15 { tab.key_up("right") }
+    wait(100ms)
+    notices += tab.texts(css(".toast"))
+    expect_nothing_hidden(tab)
+  }
+
+  tab.click(css(".tools button:first-child"))
+  found = tab.texts(css(".book .found")).filter(name => name is not "boat" | "bay")
+  expect found.size >= 5
+  expect found.filter(name => notices.count(notice => notice == "New swatch: {name}") < 5) == []
 }
