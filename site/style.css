@@ -436,6 +436,16 @@
   display: none;
 }
 
+@media (max-width: 700px), (max-height: 520px) {
+  .toast { margin-top: 1px; padding: 0 0.5em; border-width: 1px; font-size: 0.7rem; line-height: 1.25; }
+}
+
+/* An upright phone has room for three in the sky, between the card and a hopping goat. */
+@media (max-width: 700px) and (orientation: portrait) {
+  .toasts { --toasts-inset: calc(var(--hem) + 102px) 0 auto; margin-inline: auto; }
+  .toast { margin-inline: auto; font-size: 0.625rem; }
+}
+
 .book {
   width: min(72rem, 96vw);
   max-width: none;
