@@ -1,6 +1,6 @@
 import json
 import test_tabs { BrowserTab, css, wait }
-import ./helpers { open_game, start_game }
+import ./helpers { open_game, screen_sizes, start_game }
 import ./rules/country { Country }
 import ./rules/keepsake { Journey, square_digits, square_key, square_of }
 import ./rules/spot { Spot, Way }
@@ -90,6 +90,23 @@ test "the longest verses can still be read" {
   expect_legible(tab, line_count)
 }
 
+test "a verse of 31 lines, with the longest fourth along the top, covers no label" {
+  set_time_limit(120s)
+  tab = open_game()
+  for x in [-64, -56, -48] {
+    for y in [40, 48] {
+      tab.store_file("country/{x},{y}", "\"{"01230".repeat(13)}\"".bytes)
+    }
+  }
+
+  tab.store(:local, "journey", json.encode(Journey { x: -52, y: 46 }))
+  tab.reload()
+  tab.click("Jump in")
+  wait(600ms)
+  expect tab.texts(css(".hem li"))[3] == "fountain to mountain"
+  expect_legible(tab, 31)
+}
+
 // Puts as many different words under the first rope as will go.
 fn scrambled_round(walker: Spot) -> Country {
   var country = Country(), used = Set.of([Word.boat])
@@ -106,7 +123,7 @@ fn scrambled_round(walker: Spot) -> Country {
 
 // Each line's letters are at least 10 pixels high, and are on the screen with nothing over them.
 fn expect_legible(tab: BrowserTab, line_count: Int) {
-  for (width, height) in [(360, 700), (800, 360), (1280, 800)] {
+  for (width, height) in reverse screen_sizes {
     tab.resize(width, height)
     wait(100ms)
     letters = tab.bounding_boxes(css(".hem li span"))
