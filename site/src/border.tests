@@ -1,5 +1,6 @@
 import json
 import test_tabs { BrowserTab, css, wait }
+import ./boxes { expect_nothing_hidden }
 import ./helpers { open_game, screen_sizes, start_game }
 import ./rules/country { Country }
 import ./rules/keepsake { Journey, square_digits, square_key, square_of }
@@ -107,6 +108,29 @@ test "a verse of 31 lines, with the longest fourth along the top, covers no labe
   expect_legible(tab, 31)
 }
 
+// Each step changes the verse, so these walks put many mixes of long and short lines on each hem.
+test "no verse on a walk over scrambled land reaches a label, a button or the walker" {
+  set_time_limit(300s)
+  (digits, is_touch) = each(("01230", true), ("3102213", false))
+  tab = open_game(is_touch: is_touch)
+  for x in [-64, -56, -48] {
+    for y in [40, 48] {
+      tab.store_file("country/{x},{y}", "\"{digits.repeat(13)}\"".bytes)
+    }
+  }
+
+  tab.store(:local, "journey", json.encode(Journey { x: -52, y: 46, companion: "goat" }))
+  tab.reload()
+  tab.click("Jump in")
+  for key in ["left", "up", "right"] {
+    line_count = tab.count(css(".hem li"))
+    expect line_count >= 24
+    expect_legible(tab, line_count)
+    tab.press(key)
+    wait(100ms)
+  }
+}
+
 // Puts as many different words under the first rope as will go.
 fn scrambled_round(walker: Spot) -> Country {
   var country = Country(), used = Set.of([Word.boat])
@@ -130,6 +154,7 @@ fn expect_legible(tab: BrowserTab, line_count: Int) {
     expect letters.size == line_count
     for box in letters { expect min(box.width, box.height) >= 10.0 }
 
+    expect_nothing_hidden(tab)
     boxes = tab.bounding_boxes(css(".hem li, .tally, .dare, .situation, .tools, .call, .hop"))
     for i, box in boxes {
       expect box.x >= 0.0 and box.x + box.width <= F64(width)

@@ -1,4 +1,4 @@
-// Where things are drawn on the canvas, as boxes in the window.
+// Where things are drawn on the canvas, as boxes in the window, and checks that nothing hides them.
 import math { tau }
 import test_tabs { BoundingBox, BrowserTab, css }
 import vectors { vec2 }
@@ -70,4 +70,20 @@ pub fn giggle_boxes(tab: BrowserTab) -> List<BoundingBox> {
     (at, size) = giggle_place(lens, girl, i)
     box_on(stage, at - vec2(0.0, 0.4 * size), vec2(1.15, 0.65) * size)
   }))
+}
+
+pub fn expect_apart(these: [BoundingBox], those: [BoundingBox]) {
+  expect not these.is_empty() and not those.is_empty()
+  for box in these {
+    expect (box, those.filter(other => other.overlaps(box))) == (box, [])
+  }
+}
+
+// This takes whatever lies over the picture, so it covers a label or a button that's added later.
+pub fn expect_nothing_hidden(tab: BrowserTab) {
+  over = tab.bounding_boxes(css(".field :is(button, .label, .warning), .toast"))
+  hems = tab.bounding_boxes(css(".hem"))
+  expect_apart(over + hems, faces_and_walker(tab) + running_walker_and_cue(tab) + pointer_boxes(tab))
+  expect_apart(over, hems)
+  for i in 1..over.size { expect_apart([over[i]], over[..i]) }
 }

@@ -1,6 +1,6 @@
 import json
-import test_tabs { BoundingBox, BrowserTab, TestColor, css, wait }
-import ./boxes { faces_and_walker, pointer_boxes, running_walker_and_cue }
+import test_tabs { BrowserTab, TestColor, css, wait }
+import ./boxes { expect_apart, expect_nothing_hidden, faces_and_walker, pointer_boxes, running_walker_and_cue }
 import ./helpers { open_game, screen_sizes, start_dare, start_game, text_of }
 import ./rules/goal { Goal, crossing_from }
 import ./rules/keepsake { Journey }
@@ -8,13 +8,6 @@ import ./rules/spot { Spot, home }
 import ./rules/words { Word }
 
 with test_tabs
-
-fn expect_apart(these: [BoundingBox], those: [BoundingBox]) {
-  expect not these.is_empty() and not those.is_empty()
-  for box in these {
-    expect (box, those.filter(other => other.overlaps(box))) == (box, [])
-  }
-}
 
 test "an upright touch screen shows the pointer and both faces, and the tools are off the card" {
   set_time_limit(120s)
@@ -27,14 +20,6 @@ test "an upright touch screen shows the pointer and both faces, and the tools ar
     expect_apart(faces_and_walker(tab), tab.bounding_boxes(css(".dare, .tally, .tools")))
     expect_apart(tab.bounding_boxes(css(".tools")), tab.bounding_boxes(css(".dare")))
   }
-}
-
-// This takes whatever lies over the picture, so it covers a label or a button that's added later.
-fn expect_nothing_hidden(tab: BrowserTab) {
-  over = tab.bounding_boxes(css(".field :is(button, .label, .warning), .toast"))
-  expect_apart(over, faces_and_walker(tab) + running_walker_and_cue(tab) + pointer_boxes(tab))
-  expect_apart(over, tab.bounding_boxes(css(".hem")))
-  for i in 1..over.size { expect_apart([over[i]], over[..i]) }
 }
 
 // A mountain is in the way, the flag is far off, and the book and the storage are full.
