@@ -318,14 +318,17 @@
   .overhead .warning { top: 162px; left: 0; width: 76px; padding-inline: 1px; border-radius: 8px; }
 }
 
-/* The chant. Its letters shrink as a verse grows, but only to 10px. After that the lines wrap, and
-   a hem grows in over the edge of the picture. */
+/* The chant. Its letters shrink as a verse grows, but only to 10px, at which its lines take
+   --pixels. After that they wrap, and a hem grows in over the edge of the picture, by no more rows
+   than src/rules/hems.stet gives it. */
 .hem {
   --dye: var(--gold);
   --stripe: var(--madder);
   --room: 100vw;
   --largest: calc(var(--selvedge) * 0.5);
-  --fitted: min(var(--largest), var(--room) / (var(--lines) * 9.4 + 7));
+  --trimmings: 0.4;
+  --ems: max(var(--lines) * 9.4 + 7, var(--pixels) / 10 + var(--lines) * var(--trimmings));
+  --fitted: min(var(--largest), var(--room) / var(--ems));
   --thickness: var(--selvedge);
   display: flex;
   flex-wrap: wrap;
@@ -379,7 +382,7 @@
   z-index: 1;
   block-size: 1.75em;
   margin: 0;
-  padding-inline: min(0.5em, 1em - 6px);
+  padding-inline: min(0.5em, 1em - 7px);
   border-radius: 1em;
   background: var(--night);
   box-shadow: inset 0 0 0 1.5px var(--stripe);
@@ -408,6 +411,7 @@
 }
 
 @media (min-aspect-ratio: 3 / 2) and (min-width: 760px) {
+  .hem:is(.top, .bottom):not(.crowded) { --trimmings: 4.4; }
   .hem:is(.top, .bottom):not(.crowded) canvas { display: block; }
 }
 

@@ -2,7 +2,7 @@
 import browser
 import ./art/motifs { motif }
 import ./art/stamps { print_square }
-import ./rules/hems { Hem, lines_on }
+import ./rules/hems { Hem, Room, lines_on, pixels_for }
 import ./rules/words { Word }
 import ./session
 
@@ -12,12 +12,12 @@ live rope = session.game.world.swath.rope
 // The lines along the top are sung one to a beat.
 live sung_line = session.game.world.tick / 8
 
-var is_wide = true
+var room = Room { width: 1280, height: 800 }
 
 task follow_window {
   loop {
     (width, height) = Window.size()
-    @is_wide = width > height
+    @room = Room { width, height }
     await Window.wait_for(["resize"])
   }
 }
@@ -27,12 +27,13 @@ pub view Border() {
 }
 
 view Lines(hem: Hem) {
-  live lines = lines_on(hem, @verse, @rope, @is_wide)
+  live lines = lines_on(hem, @verse, @rope, @room)
 
   <ul
     class="hem {hem.name} {@rope.name}"
     class.crowded={@lines.size > 4}
     style.--lines={@lines.size}
+    style.--pixels={@lines.sum(line => pixels_for(line))}
     aria-label="The chant, on the {hem.name} border"
   >
     for i, line in @lines key line.text {

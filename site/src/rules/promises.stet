@@ -1,7 +1,7 @@
 // The brief's promises, as claims about any world or game at all. The page never calls these
 // functions. They act out what a walker would see, so that the prover can check it.
 import ./game { FrameMs, Game, frames_add_up, notice_ms }
-import ./hems { lines_on }
+import ./hems { Room, lines_on }
 import ./spot { Spot, Way }
 import ./swath { aimed_tick, first_sweeping_tick, ticks_in_pass }
 import ./verse { Line }
@@ -86,7 +86,7 @@ spec fn has_kept_to_chant(world: World, start: World) -> Bool {
 }
 
 // The text that the border is given says just what each of those things becomes.
-pub fn read_the_border(edit game: Game, moves: [Move], is_wide: Bool) -> List<Line> {
+pub fn read_the_border(edit game: Game, moves: [Move], room: Room) -> List<Line> {
   spec start = old game.world
   claim every spot: Spot {
     was_written(start.country.word_at(spot), game.world.country.word_at(spot), result)
@@ -94,18 +94,18 @@ pub fn read_the_border(edit game: Game, moves: [Move], is_wide: Bool) -> List<Li
 
   claim was_written(start.companion, game.world.companion, result)
 
-  lines = whole_border(game.world.verse, game.world.swath.rope, is_wide)
+  lines = whole_border(game.world.verse, game.world.swath.rope, room)
   play_for_a_moment(edit game, moves)
   lines
 }
 
-fn whole_border(verse: [Word], rope: Rope, is_wide: Bool) -> List<Line> {
+fn whole_border(verse: [Word], rope: Rope, room: Room) -> List<Line> {
   claim every word in verse { was_written(word, word.rhyme(rope), result) }
 
-  lines_on(:top, verse, rope, is_wide)
-    + lines_on(:bottom, verse, rope, is_wide)
-    + lines_on(:left, verse, rope, is_wide)
-    + lines_on(:right, verse, rope, is_wide)
+  lines_on(:top, verse, rope, room)
+    + lines_on(:bottom, verse, rope, room)
+    + lines_on(:left, verse, rope, room)
+    + lines_on(:right, verse, rope, room)
 }
 
 spec fn was_written(was: Word, now: Word, lines: [Line]) -> Bool {
