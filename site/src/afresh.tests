@@ -55,7 +55,10 @@ test "whichever part of the old save is put back after a fresh start, none of it
     expect next_visit(tab) == fresh_game
   }
 
+  // This time it's all put back, and the page has no room to write over it.
+  for (key, text) in slots { tab.store(:local, key, text) }
   for (key, bytes) in records { tab.store_file(key, bytes) }
+  tab.set_storage_full(true)
   expect next_visit(tab) == fresh_game
 }
 
