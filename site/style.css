@@ -278,8 +278,8 @@
   .overhead .dare { grid-area: 1 / 3; justify-self: start; }
 }
 
-/* On a phone that's on its side, the goat would reach the tally, so that goes to the other side. The
-   label below stops short of the pointer. */
+/* On a phone that's on its side, the goat would reach the tally, so that goes to the other side.
+   The label below stops short of the pointer. */
 @media (min-width: 701px) and (min-aspect-ratio: 2 / 1) and (max-height: 520px) {
   .overhead { grid-template: auto 1fr / minmax(0, 1fr) 38vh minmax(13rem, 1fr); }
   .tally { grid-area: 1 / 1; justify-self: end; }
@@ -441,7 +441,13 @@
 }
 
 @media (max-width: 700px), (max-height: 520px) {
-  .toast { margin-top: 1px; padding: 0 0.5em; border-width: 1px; font-size: 0.7rem; line-height: 1.25; }
+  .toast {
+    margin-top: 1px;
+    padding: 0 0.5em;
+    border-width: 1px;
+    font-size: 0.7rem;
+    line-height: 1.25;
+  }
 }
 
 /* An upright phone has room for three in the sky, between the card and a hopping goat. */

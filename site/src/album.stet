@@ -84,6 +84,7 @@ pub fn load() -> Game {
   restore(saved, kept, spare: @spare.value.records)
 }
 
+// A slot takes its new value even if that can't be saved, so an older one is never read after this.
 fn erase_before(era: Int) {
   for key in @records.all.keys() {
     if era_of(key) < era { @records.remove(key) }

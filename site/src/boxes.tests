@@ -83,7 +83,10 @@ pub fn expect_apart(these: [BoundingBox], those: [BoundingBox]) {
 pub fn expect_nothing_hidden(tab: BrowserTab) {
   over = tab.bounding_boxes(css(".field :is(button, .label, .warning), .toast"))
   hems = tab.bounding_boxes(css(".hem"))
-  expect_apart(over + hems, faces_and_walker(tab) + running_walker_and_cue(tab) + pointer_boxes(tab))
+  expect_apart(
+    over + hems,
+    faces_and_walker(tab) + running_walker_and_cue(tab) + pointer_boxes(tab),
+  )
   expect_apart(over, hems)
   for i in 1..over.size { expect_apart([over[i]], over[..i]) }
 }

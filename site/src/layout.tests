@@ -1,6 +1,8 @@
 import json
 import test_tabs { BrowserTab, TestColor, css, wait }
-import ./boxes { expect_apart, expect_nothing_hidden, faces_and_walker, pointer_boxes, running_walker_and_cue }
+import ./boxes {
+  expect_apart, expect_nothing_hidden, faces_and_walker, pointer_boxes, running_walker_and_cue,
+}
 import ./helpers { open_game, screen_sizes, start_dare, start_game, text_of }
 import ./rules/goal { Goal, crossing_from }
 import ./rules/keepsake { Journey }

@@ -18,7 +18,7 @@ const garland_radii = vec2(0.62, 0.48)
 const garland_width = 0.36
 
 // The labels and buttons along the bottom of the picture reach up this many pixels. In the corner
-// where "Now!" stands on Hop, they reach higher.
+// where "Now!" stands on Hop, they reach higher, and the tools reach less high.
 const labels_height = 100.0
 const corner = vec2(100.0, 150.0)
 const tools_height = 60.0
@@ -89,8 +89,9 @@ pub fn pointer_place(lens: Lens, heading: Point, flags: [Spot]) -> Point {
   var level = lens.project(lens.focus) + vec2(0.0, heading.y - 0.5) * lens.pace
   radius = pointer_side * lens.pace / 2.0
   is_over_corner = level.x + pointer_reach * lens.pace + radius > lens.width - corner.x
-  level.y =
-    min(level.y, lens.height - (if is_over_corner { corner.y } else { tools_height }) - radius)
+  buttons_top = lens.height - (if is_over_corner { corner.y } else { tools_height })
+  level.y = min(level.y, buttons_top - radius)
+
   aside = vec2(if heading.x < 0.0 { -pointer_reach } else { pointer_reach }, 0.0) * lens.pace
   is_taken = flags.any(flag => is_over_garland(lens, level + aside, flag))
   if is_taken { level - aside } else { level + aside }
