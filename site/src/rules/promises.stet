@@ -158,6 +158,7 @@ pub fn hop_on_cue(edit game: Game, moves: [Move]) {
 
   _ = game.hop()
   for move in moves {
+    // Until the rope goes by, the walker is held up and their run stands.
     invariant game.is_held_up and not game.has_met_rope_since(old game)
     invariant game.run_if_clean() == (old game).run_if_clean()
 
