@@ -52,6 +52,7 @@ with open_device() as start:
             # Nothing is left waiting to be forgotten once storage works.
             tab.run("mend()")
             tab.click(".book .go")
+            tab.wait_for(".tally")
             assert tab.texts(".tally small, .situation") == OLD[3:]
             tab.click("[aria-label=Pause]")
             time.sleep(1.5)
