@@ -21,7 +21,7 @@ fn Room.length_of(self, hem: Hem) -> Int {
 }
 
 // The most pixels that a line takes in the smallest letters, with its padding. This is for DejaVu
-// Serif, which is the widest of the page's fonts.
+// Serif, which is a wide font.
 pub fn pixels_for(line: Line) -> Int {
   6 * line.text.size + 6 * line.text.bytes.count(letter => letter == 'm') + 6
 }
