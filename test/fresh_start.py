@@ -2,7 +2,7 @@
 """Once the page has shown a fresh start, nothing from before it comes back."""
 import time
 from support.chromium import open_device
-from support.game import FAULTS, land_lines, play_until, until_mended
+from support.game import FAULTS, ask_to_forget, land_lines, play_until, until_mended
 
 SAVE = """
   localStorage.journey = '{"found":["boat","goat","bay","tray"],"best_streak":3}'
@@ -21,15 +21,6 @@ def look(tab):
     tab.click(".tools button")
     tab.wait_for(".book")
     return swatches + tab.texts(".book .dare small, .book h3") + labels
-
-
-def ask_to_forget(tab):
-    """Gives whether the page showed a fresh start. Otherwise it has said that it couldn't."""
-    tab.click(".book footer button")
-    tab.click("dialog.confirm .danger")
-    tab.wait_until("""document.querySelector('.welcome') != null
-      || document.body.textContent.includes("couldn't start afresh")""")
-    return tab.texts(".welcome") != []
 
 
 with open_device() as start:

@@ -89,6 +89,19 @@ test "a fresh start that can't be saved is refused, and doesn't happen once ther
   expect next_visit(tab) == old_game
 }
 
+test "the warning of a refused fresh start has gone when the book is next opened" {
+  set_time_limit(120s)
+  tab = start_game()
+  tab.set_storage_full(true)
+  ask_to_forget(tab)
+  expect tab.has_text(css(".book footer [role=alert]"), "the game couldn't start afresh")
+  tab.click("Close")
+  tab.click(css(".tools button:first-child"))
+  expect tab.count(css(".book [role=alert]")) == 0
+  expect text_of(tab, ".book footer p")
+    == "The gold rope moves along each row and round again. The white rope goes back."
+}
+
 test "a tab that couldn't save brings nothing back after another has started afresh" {
   set_time_limit(300s)
   first = start_dare(2, :stand(home, :hay), Spot { x: -1, y: 0 })

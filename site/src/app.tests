@@ -1,5 +1,6 @@
 import test_tabs { css, wait }
 import ./helpers { open_game, start_game, text_of }
+import ./twin { Twin }
 
 with test_tabs
 
@@ -131,4 +132,60 @@ test "the sound stays off, though Space is pressed while its button has the focu
   tab.reload()
   tab.click("Jump in")
   expect tab.attribute("Sound", "aria-pressed") == "false"
+}
+
+test "the sound stays off after a fresh start" {
+  set_time_limit(120s)
+  tab = start_game()
+  tab.click("Sound")
+  tab.click(css(".tools button:first-child"))
+  tab.click("Start afresh")
+  tab.click("Forget it all")
+  wait(200ms)
+  expect tab.is_visible("Jump in")
+  tab.reload()
+  tab.click("Jump in")
+  expect tab.attribute("Sound", "aria-pressed") == "false"
+}
+
+// Both hops come before "Hop!", so only the coat keeps the walker up. The rope makes it a boat.
+test "a coat's longer hop clears the first rope from 2.1 s, but not from 2 s" {
+  set_time_limit(120s)
+  (hop_at, run) = each((2100ms, "1 clean jump"), (2000ms, "0 clean jumps"))
+  tab = open_game()
+  tab.store(:local, "journey", `{"companion":"coat"}`)
+  tab.reload()
+  wait(200ms)
+  tab.click("Jump in")
+  wait(hop_at)
+  tab.press("space")
+  wait(3s - hop_at)
+  expect text_of(tab, ".tally strong, .situation") == "{run}|Your boat can cross water. At home"
+}
+
+test "the tally names each pace as the run grows, and has no more beads after 14" {
+  set_time_limit(400s)
+  var twin = Twin()
+  for (run, pace) in [
+    (4, "strolling"), (5, "skipping"), (9, "skipping"), (10, "flying"), (13, "flying"),
+    (14, "red hot pepper!"), (15, "red hot pepper!"),
+  ] {
+    while twin.game.streak < run { twin.play_frame() }
+    expect text_of(twin.tab, ".tally") == "{run} clean jumps {pace} · best {run}"
+  }
+
+  expect twin.tab.count(css(".beads i")) == 14 and twin.tab.count(css(".beads .lit")) == 14
+}
+
+test "a key that's pressed with Ctrl, Alt or Meta neither calls nor walks" {
+  set_time_limit(120s)
+  held = each("ctrl", "alt", "meta")
+  tab = start_game()
+  wait(500ms)
+  tab.press("{held}+e")
+  tab.press("{held}+right")
+  wait(2100ms)
+  expect text_of(tab, ".situation") == "Your boat can cross water. At home"
+  wait(100ms)
+  expect text_of(tab, ".situation") == "Your goat can climb anything. At home"
 }

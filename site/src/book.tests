@@ -1,7 +1,10 @@
+import json
 import test_tabs { BrowserTab, css, wait }
-import ./helpers { clear_three_ropes, start_dare, start_game, text_of }
+import ./helpers { clear_three_ropes, open_game, start_dare, start_game, text_of }
 import ./rules/goal { crossing_from }
+import ./rules/keepsake { Journey }
 import ./rules/spot { Spot, home }
+import ./rules/words { Word }
 
 with test_tabs
 
@@ -46,6 +49,17 @@ test "starting afresh asks first, and then forgets everything" {
 }
 
 fn open_book(tab: BrowserTab) { tab.click(css(".tools button:first-child")) }
+
+test "a book that has every swatch says so, and has no blank" {
+  set_time_limit(120s)
+  tab = open_game()
+  tab.store(:local, "journey", json.encode(Journey { found: Word.all.map(word => "{word.name}") }))
+  tab.reload()
+  tab.click("Jump in")
+  open_book(tab)
+  expect text_of(tab, ".book header p") == "You've found every rhyme in the country!"
+  expect tab.count(css(".book .found")) == 42 and tab.count(css(".book .blank")) == 0
+}
 
 test "a win adds a ribbon, and starting afresh says that it forgets it, and does" {
   set_time_limit(200s)

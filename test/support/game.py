@@ -35,3 +35,12 @@ def open_book(tab):
     tab.click(".go")
     tab.click(".tools button")
     tab.wait_for(".book")
+
+
+def ask_to_forget(tab):
+    """Gives whether the page showed a fresh start. Otherwise it has said that it couldn't."""
+    tab.click(".book footer button")
+    tab.click("dialog.confirm .danger")
+    tab.wait_until("""document.querySelector('.welcome') != null
+      || document.body.textContent.includes("couldn't start afresh")""")
+    return tab.texts(".welcome") != []
