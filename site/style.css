@@ -13,6 +13,8 @@
   --cobalt: #1f62b4;
   --font-sans: Rockwell, "Roboto Slab", Georgia, "DejaVu Serif", serif;
   --font-heading: var(--font-sans);
+  /* The border's thickness. src/rules/hems.stet depends on --hem, and src/scene/labels.stet on
+     --selvedge. */
   --hem: clamp(34px, 7.2vmin, 76px);
   --selvedge: clamp(19px, 3.8vmin, 40px);
 }
@@ -69,10 +71,6 @@
 }
 
 .welcome {
-  position: absolute;
-  top: 3%;
-  left: 50%;
-  translate: -50%;
   display: grid;
   justify-items: center;
   gap: 0.55rem;
@@ -109,25 +107,8 @@
   display: none;
 }
 
-.situation {
-  position: absolute;
-  bottom: 12px;
-  left: 12px;
-  max-width: calc(100% - 350px);
-}
-
 .situation.blocked {
   background: var(--gold);
-}
-
-/* The tally, the dare and any warning hang in the sky, between the girls' faces. */
-.overhead {
-  position: absolute;
-  inset: 8px min(26vh, 29vw) auto;
-  display: grid;
-  place-items: start center;
-  gap: 8px 12px;
-  pointer-events: none;
 }
 
 .dare {
@@ -223,6 +204,93 @@
   background: var(--madder);
 }
 
+.field .hop {
+  border-radius: 50%;
+  background: var(--gold);
+  font-size: 1.25rem;
+  touch-action: none;
+}
+
+.field .call {
+  padding: 0;
+  border-radius: 22px;
+  font-size: 1.1rem;
+  touch-action: none;
+}
+
+/* A toast mustn't catch the finger that's leading the walker. */
+.toasts,
+.toast {
+  pointer-events: none;
+}
+
+.toast {
+  width: max-content;
+  min-height: 0;
+  padding: 0.25em 0.8em;
+  border: 2px solid var(--cream);
+  background: var(--night);
+  color: var(--cream);
+  font-weight: 700;
+}
+
+.toast :is(button, svg) {
+  display: none;
+}
+
+@media (pointer: coarse) {
+  .for-keys { display: none; }
+  .for-touch { display: block; }
+}
+
+/* A narrow or short window has smaller letters. */
+@media (max-width: 700px), (max-height: 520px) {
+  .label { font-size: 0.7rem; }
+  .beads { font-size: 0.85em; }
+  .tools button { padding-inline: 0.55rem; }
+  .welcome { width: min(23rem, 94%); gap: 0.3rem; padding: 0.9rem 1rem 1rem; }
+  .welcome .go { min-height: 0; padding-block: 0.3em; font-size: 1rem; }
+  .toast { margin-top: 1px; padding: 0 0.5em; border-width: 1px; font-size: 0.7rem; line-height: 1.25; }
+}
+
+/* Where the labels lie.
+
+   The picture keeps clear of them by the numbers in src/scene/labels.stet, which are named below.
+   A tablet's layout comes first. One block changes it for a wide window, and one for a phone, and
+   no window is both. */
+
+.welcome {
+  position: absolute;
+  top: 3%;
+  left: 50%;
+  translate: -50%;
+}
+
+/* The tally, the dare and any warning hang in the sky, between the girls' faces. */
+.overhead {
+  position: absolute;
+  inset: 8px min(26vh, 29vw) auto;
+  display: grid;
+  place-items: start center;
+  gap: 8px 12px;
+  pointer-events: none;
+}
+
+/* This stops short of the tools, and is within `bottom_labels_height`. */
+.situation {
+  position: absolute;
+  bottom: 12px;
+  left: 12px;
+  max-width: calc(100% - 350px);
+}
+
+/* These stand on the situation. They're placed in the window, so the border is added. */
+.toasts {
+  --toasts-inset: auto auto calc(var(--hem) + 4.2rem) calc(var(--selvedge) + 12px);
+  width: max-content;
+}
+
+/* These are beside Hop, and within `tools_height`. */
 .tools {
   position: absolute;
   right: 112px;
@@ -231,19 +299,15 @@
   gap: 8px;
 }
 
+/* "Now!" stands on Hop, and both are within `buttons_corner`. */
 .field .hop {
   position: absolute;
   right: 12px;
   bottom: 12px;
   width: 86px;
   height: 86px;
-  border-radius: 50%;
-  background: var(--gold);
-  font-size: 1.25rem;
-  touch-action: none;
 }
 
-/* The pointer keeps out of this corner, by `corner` in src/scene/flags.stet. */
 .field .call {
   position: absolute;
   right: 16px;
@@ -251,71 +315,61 @@
   width: 78px;
   height: 44px;
   min-height: 0;
-  padding: 0;
-  border-radius: 22px;
-  font-size: 1.1rem;
-  touch-action: none;
 }
 
-@media (pointer: coarse) {
-  .for-keys { display: none; }
-  .for-touch { display: block; }
-}
-
-@media (max-width: 700px), (max-height: 520px) {
-  .label { font-size: 0.7rem; }
-  .beads { font-size: 0.85em; }
-  .tools button { padding-inline: 0.55rem; }
-  .welcome { width: min(23rem, 94%); gap: 0.3rem; padding: 0.9rem 1rem 1rem; }
-  .welcome .go { min-height: 0; padding-block: 0.3em; font-size: 1rem; }
-}
-
-/* The dare goes to one side, since a goat that hops from a crag nearly reaches the tally. */
+/* A wide window. The dare goes to one side, since a goat that hops from a crag nearly reaches the
+   tally. */
 @media (min-width: 701px) and (min-aspect-ratio: 3 / 2) {
   .overhead { grid-template-columns: minmax(0, 1fr) auto minmax(13rem, 1fr); }
   .overhead .warning { grid-area: 1 / 1; justify-self: end; }
   .tally { grid-area: 1 / 2; }
   .overhead .dare { grid-area: 1 / 3; justify-self: start; }
+
+  /* If it's short too, the goat would reach the tally, so that goes to the other side. The
+     situation stops short of the pointer. */
+  @media (min-aspect-ratio: 2 / 1) and (max-height: 520px) {
+    .overhead { grid-template: auto 1fr / minmax(0, 1fr) 38vh minmax(13rem, 1fr); }
+    .tally { grid-area: 1 / 1; justify-self: end; }
+    .overhead .warning { grid-area: 2 / 1; font-size: 0.625rem; line-height: 1.15; }
+    .overhead .dare { grid-row: span 2; }
+    .situation { max-width: calc(50% - 40vh); }
+  }
 }
 
-/* On a phone that's on its side, the goat would reach the tally, so that goes to the other side.
-   The label below stops short of the pointer. */
-@media (min-width: 701px) and (min-aspect-ratio: 2 / 1) and (max-height: 520px) {
-  .overhead { grid-template: auto 1fr / minmax(0, 1fr) 38vh minmax(13rem, 1fr); }
-  .tally { grid-area: 1 / 1; justify-self: end; }
-  .overhead .warning { grid-area: 2 / 1; font-size: 0.625rem; line-height: 1.15; }
-  .overhead .dare { grid-row: span 2; }
-  .situation { max-width: calc(50% - 40vh); }
-}
-
-/* On a small phone it's between the tally and the tools, or below them if the phone's upright. */
-@media (max-width: 700px) and (orientation: landscape) {
-  .overhead { inset-inline: 8px 140px; grid-template-columns: auto 1fr; }
-  .overhead .warning { grid-column: 1 / -1; }
-}
-
+/* A phone, as in `is_upright_phone`. The tally and the tools take the top corners, so the situation
+   has only to stop short of Hop. */
 @media (max-width: 700px) {
   .tally { justify-self: start; }
   .tools { inset: 8px 10px auto auto; }
   .situation { max-width: calc(100% - 122px); }
   .welcome { top: auto; bottom: 8px; }
-}
 
-/* The picture makes room for these, in src/scene/lens.stet. The first row is as high as the tools
-   are on a touch screen. */
-@media (max-width: 700px) and (orientation: portrait) {
-  .overhead { inset: 4px 8px auto; grid-template-rows: minmax(44px, auto); gap: 4px; }
-  .tools { top: 4px; }
-  .tally { gap: 1px; padding-block: 1px; line-height: 1; }
-  .overhead .motif { width: 2.6em; }
-  .overhead .dare { justify-self: stretch; padding-block: 1px; line-height: 1.15; }
-  .overhead .warning { position: absolute; top: 24vh; font-size: 0.625rem; line-height: 1.1; }
-  .field :is(.call, .hop) { right: 8px; }
-}
+  /* Held sideways, it has the dare between the tally and the tools. */
+  @media (orientation: landscape) {
+    .overhead { inset-inline: 8px 140px; grid-template-columns: auto 1fr; }
+    .overhead .warning { grid-column: 1 / -1; }
+  }
 
-/* A short phone has room for a warning only beside the walker, between a face and the pointer. */
-@media (max-width: 700px) and (orientation: portrait) and (max-height: 690px) {
-  .overhead .warning { top: 162px; left: 0; width: 76px; padding-inline: 1px; border-radius: 8px; }
+  /* Held upright, it has the dare below them, down to `phone_card_bottom`. The first row is as high
+     as the tools are on a touch screen. The situation is within `phone_situation_height`. */
+  @media (orientation: portrait) {
+    .overhead { inset: 4px 8px auto; grid-template-rows: minmax(44px, auto); gap: 4px; }
+    .tools { top: 4px; }
+    .tally { gap: 1px; padding-block: 1px; line-height: 1; }
+    .overhead .motif { width: 2.6em; }
+    .overhead .dare { justify-self: stretch; padding-block: 1px; line-height: 1.15; }
+    .overhead .warning { position: absolute; top: 24vh; font-size: 0.625rem; line-height: 1.1; }
+    .field :is(.call, .hop) { right: 8px; }
+
+    /* Three toasts fit in the sky, from 4 pixels below the card down to a hopping goat. */
+    .toasts { --toasts-inset: calc(var(--hem) + 102px) 0 auto; margin-inline: auto; }
+    .toast { margin-inline: auto; font-size: 0.625rem; }
+
+    /* If it's short, a warning fits only beside the walker, between a face and the pointer. */
+    @media (max-height: 690px) {
+      .overhead .warning { top: 162px; left: 0; width: 76px; padding-inline: 1px; border-radius: 8px; }
+    }
+  }
 }
 
 /* The chant. Its letters shrink as a verse grows, but only to 10px, at which its lines take
@@ -413,47 +467,6 @@
 @media (min-aspect-ratio: 3 / 2) and (min-width: 760px) {
   .hem:is(.top, .bottom):not(.crowded) { --trimmings: 4.4; }
   .hem:is(.top, .bottom):not(.crowded) canvas { display: block; }
-}
-
-.toasts {
-  --toasts-inset: auto auto calc(var(--hem) + 4.2rem) calc(var(--selvedge) + 12px);
-  width: max-content;
-}
-
-/* A toast mustn't catch the finger that's leading the walker. */
-.toasts,
-.toast {
-  pointer-events: none;
-}
-
-.toast {
-  width: max-content;
-  min-height: 0;
-  padding: 0.25em 0.8em;
-  border: 2px solid var(--cream);
-  background: var(--night);
-  color: var(--cream);
-  font-weight: 700;
-}
-
-.toast :is(button, svg) {
-  display: none;
-}
-
-@media (max-width: 700px), (max-height: 520px) {
-  .toast {
-    margin-top: 1px;
-    padding: 0 0.5em;
-    border-width: 1px;
-    font-size: 0.7rem;
-    line-height: 1.25;
-  }
-}
-
-/* An upright phone has room for three in the sky, between the card and a hopping goat. */
-@media (max-width: 700px) and (orientation: portrait) {
-  .toasts { --toasts-inset: calc(var(--hem) + 102px) 0 auto; margin-inline: auto; }
-  .toast { margin-inline: auto; font-size: 0.625rem; }
 }
 
 .book {

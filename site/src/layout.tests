@@ -8,6 +8,7 @@ import ./rules/goal { Goal, crossing_from }
 import ./rules/keepsake { Journey }
 import ./rules/spot { Spot, home }
 import ./rules/words { Word }
+import ./scene/labels
 
 with test_tabs
 
@@ -48,6 +49,38 @@ test "the longest labels hide nothing, at each size, with a mouse or with touch"
     }
 
     expect tab.bounding_box("Hop").width == 86.0 and tab.bounding_box("Now!").width == 78.0
+  }
+}
+
+// The last two sizes are on either side of the widest phone.
+test "the labels lie where scene/labels.stet says that they do" {
+  set_time_limit(120s)
+  tab = start_dare(1, :stand(home, :hay), Spot { x: -1, y: -4 }, is_touch: true)
+  tab.key_down("left")
+  for (width, height) in screen_sizes[..] + [(700, 900), (701, 900)] {
+    tab.resize(width, height)
+    wait(100ms)
+    expect tab.has_text(css(".situation"), "change the mountain")
+    stage = tab.bounding_box(css("#stage"))
+    (right, bottom) = (stage.x + stage.width, stage.y + stage.height)
+    for button in tab.bounding_boxes(css(".call, .hop")) {
+      expect right - button.x <= labels.buttons_corner.x
+      expect bottom - button.y <= labels.buttons_corner.y
+    }
+
+    for label in tab.bounding_boxes(css(".situation, .hop")) {
+      expect bottom - label.y <= labels.bottom_labels_height
+    }
+
+    tools = tab.bounding_box(css(".tools"))
+    if labels.is_upright_phone(stage.width.round(), stage.height.round()) {
+      card = tab.bounding_box(css(".dare"))
+      expect tools.y < card.y
+        and (card.y + card.height - stage.y).round() == labels.phone_card_bottom
+      expect bottom - tab.bounding_box(css(".situation")).y <= labels.phone_situation_height
+    } else {
+      expect bottom - tools.y <= labels.tools_height
+    }
   }
 }
 

@@ -15,9 +15,15 @@ pub table Hem | rows: Int {
 // The window's size, in pixels.
 pub data Room { width: Int, height: Int }
 
+// The side hems run between the top and bottom ones, which style.css makes 1.75 times `--hem` deep
+// together. That's 59.5 pixels in a small window, and otherwise at most 12.6% of its shorter side.
+// These round both up, so that a side hem is never thought longer than it is.
+const least_ends_depth = 60
+const ends_in_shorter_side = 7
+
 fn Room.length_of(self, hem: Hem) -> Int {
-  corners = max(60, min(@width, @height) / 7)
-  max(if hem is :top | :bottom { @width } else { @height - corners }, 1)
+  ends_depth = max(least_ends_depth, min(@width, @height) / ends_in_shorter_side)
+  max(if hem is :top | :bottom { @width } else { @height - ends_depth }, 1)
 }
 
 // The most pixels that a line takes in the smallest letters, with its padding. This is for DejaVu

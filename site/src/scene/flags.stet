@@ -6,6 +6,7 @@ import ../art/press { dot, stroke }
 import ../rules/game { Game }
 import ../rules/spot { Spot }
 import ./frame { Frame }
+import ./labels { bottom_labels_height, buttons_corner, tools_height }
 import ./lens { Lens, Point, middle_of }
 
 // These are in paces.
@@ -16,12 +17,6 @@ const pointer_reach = 2.5
 // These are the two radii of a garland's middle line, and its thickness.
 const garland_radii = vec2(0.62, 0.48)
 const garland_width = 0.36
-
-// The labels and buttons along the bottom of the picture reach up this many pixels. In the corner
-// where "Now!" stands on Hop, they reach higher, and the tools reach less high.
-const labels_height = 100.0
-const corner = vec2(100.0, 150.0)
-const tools_height = 60.0
 
 pub fn draw(frame: Frame, game: Game) {
   for flag in flags_of(game) { draw_flag(frame, flag) }
@@ -75,7 +70,12 @@ pub fn draw_pointer(frame: Frame, game: Game) {
 // Whether a flag is well inside the picture, where no label can hide it.
 fn is_in_sight(lens: Lens, flag: Spot) -> Bool {
   (at, pace) = (lens.project(middle_of(flag)), lens.pace_at(F64(flag.y)))
-  hidden = if at.x + 2.0 * pace > lens.width - corner.x { corner.y } else { labels_height }
+  hidden = if at.x + 2.0 * pace > lens.width - buttons_corner.x {
+    buttons_corner.y
+  } else {
+    bottom_labels_height
+  }
+
   lens.risen(flag) >= 1.0
     and 0.5 * pace <= at.x <= lens.width - 1.5 * pace
     and at.y <= lens.height - 0.5 * pace
@@ -88,8 +88,8 @@ fn is_in_sight(lens: Lens, flag: Spot) -> Bool {
 pub fn pointer_place(lens: Lens, heading: Point, flags: [Spot]) -> Point {
   var level = lens.project(lens.focus) + vec2(0.0, heading.y - 0.5) * lens.pace
   radius = pointer_side * lens.pace / 2.0
-  is_over_corner = level.x + pointer_reach * lens.pace + radius > lens.width - corner.x
-  buttons_top = lens.height - (if is_over_corner { corner.y } else { tools_height })
+  is_over_corner = level.x + pointer_reach * lens.pace + radius > lens.width - buttons_corner.x
+  buttons_top = lens.height - (if is_over_corner { buttons_corner.y } else { tools_height })
   level.y = min(level.y, buttons_top - radius)
 
   aside = vec2(if heading.x < 0.0 { -pointer_reach } else { pointer_reach }, 0.0) * lens.pace

@@ -11,6 +11,7 @@ import ../rules/spot { Spot }
 import ../rules/words { Word }
 import ./frame { Frame }
 import ./girls { on_screen, stature }
+import ./labels
 import ./lens { Lens, Point, middle_of }
 import ./ropes { dyes }
 import ./walker { Poise }
@@ -20,9 +21,6 @@ const cheer_seconds = 2.0
 
 // The ring starts to close this long before the rope comes.
 const cue_ms = 1000
-
-// On a phone, small letters that stand this many pixels down the picture are clear of the card.
-const below_card = 112.0
 
 // A thing that's turning into its rhyme. `progress` goes from 0 to 1.
 pub data Burst { was: Word, progress: F64 = 0.0 }
@@ -107,7 +105,8 @@ pub fn cue_place(lens: Lens, place: Point) -> Point {
 pub fn giggle_place(lens: Lens, girl: Girl, index: Int) -> (Point, F64) {
   first = on_screen(lens, girl, vec2(235.0, 155.0))
   (inward, i) = (if girl == :western { 1.0 } else { -1.0 }, F64(index))
-  at = vec2(first.x, max(first.y, below_card)) + vec2(28.0 * inward, 36.0) * (i * stature(lens))
+  at = vec2(first.x, max(first.y, labels.highest_giggle))
+    + vec2(28.0 * inward, 36.0) * (i * stature(lens))
   (at, (26.0 + 5.0 * i) * stature(lens))
 }
 

@@ -11,15 +11,13 @@ import ../rules/game { Game }
 import ../rules/swath { middle_tick, ticks_in_pass }
 import ../rules/words { Rope }
 import ./frame { Frame, path_through }
-import ./lens { Lens, Point, is_upright_phone }
+import ./labels
+import ./lens { Lens, Point }
 
 // These are places on a portrait's sheet.
 const neck = vec2(130.0, 165.0)
 const meets_horizon = vec2(130.0, 345.0)
 const brow_level = 48.0
-
-// On an upright phone, the dare's card comes this many pixels down the picture.
-const card_bottom = 98.0
 
 pub type Portrait { girl: Girl, body: HTMLCanvasElement, heads: List<HTMLCanvasElement> }
 
@@ -42,8 +40,8 @@ fn sheet(scale: F64, height: F64, print: fn(Pen)) -> HTMLCanvasElement {
 // How many pixels there are to each unit of a portrait's sheet.
 pub fn stature(lens: Lens) -> F64 {
   usual = min(lens.height / 700.0, lens.width / 660.0)
-  if not is_upright_phone(lens.width, lens.height) { return usual }
-  below_card = (lens.horizon_at(0.0) - card_bottom) / (meets_horizon.y - brow_level)
+  if not labels.is_upright_phone(lens.width, lens.height) { return usual }
+  below_card = (lens.horizon_at(0.0) - labels.phone_card_bottom) / (meets_horizon.y - brow_level)
   min(usual, max(below_card, usual / 2.0))
 }
 

@@ -2,6 +2,7 @@
 // horizon.
 import vectors { Vec2, vec2 }
 import ../rules/spot { Spot }
+import ./labels
 
 // A place on the screen in pixels, or on the ground in paces.
 pub type Point = Vec2<F64>
@@ -10,13 +11,6 @@ pub type Point = Vec2<F64>
 const usual_horizon_level = 0.38
 const lowest_horizon_level = 0.45
 pub const focus_level = 0.68
-
-// On an upright phone, style.css has labels right across the top of the picture, and along its
-// bottom. These are in pixels. The sky has to be deep enough for the girls to stand below the top
-// ones.
-const widest_phone = 648.0
-const phone_sky_depth = 243.0
-const phone_labels_height = 76.0
 
 // "Hop!" reaches this many paces below the focus, when the walker is running south.
 const cue_reach = 2.1
@@ -39,10 +33,11 @@ pub data Lens {
 pub fn Lens.new(width: F64, height: F64, focus: Point) -> Lens {
   var pace = min(width / 6.5, (width / 19.0).clamp(height / 9.4, height / 7.5))
   var horizon_level = usual_horizon_level
-  if is_upright_phone(width, height) {
-    room = (1.0 - focus_level) * height - phone_labels_height
+  if labels.is_upright_phone(width, height) {
+    room = (1.0 - focus_level) * height - labels.phone_situation_height
     pace = min(pace, max(room / cue_reach, height / 14.0))
-    horizon_level = (phone_sky_depth / height).clamp(usual_horizon_level, lowest_horizon_level)
+    horizon_level =
+      (labels.phone_sky_depth / height).clamp(usual_horizon_level, lowest_horizon_level)
   }
 
   Lens {
@@ -54,8 +49,6 @@ pub fn Lens.new(width: F64, height: F64, focus: Point) -> Lens {
     sight: 2.0 * (focus_level - horizon_level) * height / (tilt * pace),
   }
 }
-
-pub fn is_upright_phone(width: F64, height: F64) -> Bool { width < min(height, widest_phone) }
 
 pub fn middle_of(spot: Spot) -> Point { vec2(F64(spot.x), F64(spot.y)) }
 
