@@ -54,6 +54,11 @@ pub fn Journey.with_prizes(self, keys: [Text]) -> Journey {
   journey
 }
 
+// A second copy of `dare_records`. It isn't in the journey, which is rewritten at every step.
+pub data Spare { records: Map<Text, Text> = Map(), era: Int = 0 }
+
+pub Spare is Json
+
 // A crossing has its western flag, and no word.
 data SavedDare { number: Int, swaps: Int, x: Int, y: Int, word: Text?, was_trying: Bool }
 
