@@ -1,9 +1,9 @@
 import json
 import test_tabs { BrowserTab, css, wait }
 import ./helpers { clear_three_ropes, open_game, start_dare, start_game, text_of }
-import ./rules/goal { crossing_from }
 import ./rules/keepsake { Journey }
-import ./rules/spot { Spot, home }
+import ./rules/samples { bay_crossing }
+import ./rules/spot { home }
 import ./rules/words { Word }
 
 with test_tabs
@@ -85,7 +85,7 @@ test "a win adds a ribbon, and starting afresh says that it forgets it, and does
 
 test "another dare has the same number, wins nothing, and is what a second tab shows" {
   set_time_limit(120s)
-  first = start_dare(3, crossing_from(Spot { x: -18, y: 44 }), home)
+  first = start_dare(3, bay_crossing, home)
   open_book(first)
   refused = text_of(first, ".dare")
   first.click("Another dare")

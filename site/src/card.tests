@@ -1,14 +1,11 @@
 import test_tabs { BrowserTab, css, wait }
 import ./boxes { faces_and_walker, giggle_boxes, pointer_boxes }
 import ./helpers { open_game, start_dare, text_of }
-import ./rules/goal { crossing_from }
+import ./rules/samples { bay_crossing, east_flag }
 import ./rules/spot { Spot, home }
 import ./twin { Twin }
 
 with test_tabs
-
-const west_flag = Spot { x: -18, y: 44 }
-const east_flag = Spot { x: 2, y: 44 }
 
 test "the welcome mentions dares, and the first is the same after ten steps and a reload" {
   set_time_limit(120s)
@@ -23,7 +20,7 @@ test "the welcome mentions dares, and the first is the same after ten steps and 
 }
 
 fn twin_in_a_try() -> Twin {
-  var twin = Twin.with_dare(3, crossing_from(west_flag), east_flag.beside(:west))
+  var twin = Twin.with_dare(3, bay_crossing, east_flag.beside(:west))
   expect text_of(twin.tab, ".dare")
     == "Dare 3 “We dare you to cross the bay!” Needs a run of 6 1 east No try yet. Begin on either flag."
   twin.walk(:east, 1)
@@ -61,7 +58,7 @@ test "the card says why a try ended, and leads to the nearer flag again" {
 
 test "the longest cards and the pointer cover no line, face, giggle, button or label, nor the walker" {
   set_time_limit(120s)
-  goal = each(crossing_from(west_flag), Goal.stand(Spot { x: -2, y: -4 }, :mountain))
+  goal = each(bay_crossing, Goal.stand(Spot { x: -2, y: -4 }, :mountain))
   tab = start_dare(501, goal, Spot { x: 140, y: -120 })
   for (width, height) in [(360, 700), (800, 360), (1280, 800)] {
     tab.resize(width, height)
@@ -82,7 +79,7 @@ test "the longest cards and the pointer cover no line, face, giggle, button or l
 // A mountain makes the longest label, and a fountain the longest toast.
 test "the call button covers no other button or label, nor the pointer or the walker" {
   set_time_limit(200s)
-  tab = start_dare(501, crossing_from(west_flag), Spot { x: -1, y: -4 })
+  tab = start_dare(501, bay_crossing, Spot { x: -1, y: -4 })
   tab.key_down("left")
   wait(1s)
   expect tab.has_text(css(".situation"), "change the mountain, or call one.")

@@ -1,11 +1,11 @@
 import json
 import test_tabs { BrowserTab, css, open_blank_tab, wait }
 import ./rules/country { Country }
-import ./rules/dare { Dare, Ribbon }
+import ./rules/dare { Dare }
 import ./rules/goal { Goal }
 import ./rules/keepsake { Journey, dare_records }
-import ./rules/spot { Spot, home }
-import ./rules/words { Word }
+import ./rules/samples { ribbons_before }
+import ./rules/spot { Spot }
 
 pub const screen_sizes = [(360, 560), (375, 553), (360, 700), (800, 360), (1280, 800)]
 
@@ -27,10 +27,6 @@ pub fn start_game(is_touch: Bool = false) -> BrowserTab {
 }
 
 pub fn text_of(tab: BrowserTab, selector: Str) -> Text { tab.texts(css(selector)).join("|") }
-
-pub fn ribbons_before(number: Int) -> List<Ribbon> {
-  List.filled_by(number - 1, i => Ribbon { number: i + 1, word: Word.all[i % Word.all.size] })
-}
 
 // Starts from a save in which this dare is open.
 pub fn start_dare(number: Int, goal: Goal, walker: Spot, is_touch: Bool = false) -> BrowserTab {

@@ -4,8 +4,9 @@ import ./boxes {
   expect_apart, expect_nothing_hidden, faces_and_walker, pointer_boxes, running_walker_and_cue,
 }
 import ./helpers { open_game, screen_sizes, start_dare, start_game, text_of }
-import ./rules/goal { Goal, crossing_from }
+import ./rules/goal { Goal }
 import ./rules/keepsake { Journey }
+import ./rules/samples { bay_crossing }
 import ./rules/spot { Spot, home }
 import ./rules/words { Word }
 import ./scene/labels
@@ -29,7 +30,7 @@ test "an upright touch screen shows the pointer and both faces, and the tools ar
 test "the longest labels hide nothing, at each size, with a mouse or with touch" {
   set_time_limit(300s)
   is_touch = each(false, true)
-  goal = each(crossing_from(Spot { x: -18, y: 44 }), Goal.stand(Spot { x: -2, y: -4 }, :mountain))
+  goal = each(bay_crossing, Goal.stand(Spot { x: -2, y: -4 }, :mountain))
   tab = start_dare(501, goal, home, is_touch: is_touch)
   found = Word.all.map(word => "{word.name}")
   tab.store(:local, "journey", json.encode(Journey { x: 139, y: -120, found, best_streak: 1000 }))

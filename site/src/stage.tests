@@ -3,7 +3,7 @@ import vectors { vec2 }
 import ./art/marks { Dye }
 import ./art/portraits { Girl }
 import ./helpers { clear_three_ropes, open_game, start_dare, start_game, text_of }
-import ./rules/goal { crossing_from }
+import ./rules/samples { bay_crossing, east_flag, west_flag }
 import ./rules/spot { Spot, home }
 import ./scene/flourishes { giggle_place }
 import ./scene/girls { on_screen }
@@ -121,7 +121,7 @@ fn chalk_at_western_edge(tab: BrowserTab) -> Int {
 
 test "either flag of a crossing is printed where it stands, and there's then no pointer" {
   set_time_limit(120s)
-  tab = start_dare(3, crossing_from(Spot { x: -18, y: 44 }), Spot { x: each(-17, 3), y: 44 })
+  tab = start_dare(3, bay_crossing, each(west_flag, east_flag).beside(:east))
   wait(200ms)
   expect dye_near(tab, 395, 218, spacing: 2) == :madder
   expect dye_near(tab, 229, 242, spacing: 1) != :night
@@ -129,8 +129,8 @@ test "either flag of a crossing is printed where it stands, and there's then no 
 
 test "a pointer beside the walker shows the way to a flag that's out of sight" {
   set_time_limit(120s)
-  (walker_x, side) = each((-7, 1.0), (-9, -1.0))
-  tab = start_dare(3, crossing_from(Spot { x: -18, y: 44 }), Spot { x: walker_x, y: 44 })
+  (paces_east, side) = each((11, 1.0), (9, -1.0))
+  tab = start_dare(3, bay_crossing, Spot { ..west_flag, x: west_flag.x + paces_east })
   wait(200ms)
   middle = 341.0 + 112.0 * side
 

@@ -3,12 +3,11 @@
 import test_tabs { BrowserTab, css, wait }
 import vectors { vec2 }
 import ./art/looks { ground }
-import ./helpers { ribbons_before, start_dare, start_game, text_of }
-import ./rules/country { Country }
-import ./rules/dare { Dare }
+import ./helpers { start_dare, start_game, text_of }
 import ./rules/game { Game }
 import ./rules/goal { Goal }
-import ./rules/spot { Spot, Way, home }
+import ./rules/samples { game_with_dare, new_game }
+import ./rules/spot { Spot, Way }
 import ./rules/steering { Steering }
 import ./rules/world { World }
 import ./scene/lens { Lens, middle_of }
@@ -16,14 +15,10 @@ import ./scene/walker
 
 pub data Twin { tab: BrowserTab, game: Game, steering: Steering = Steering() }
 
-pub fn Twin.new() -> Twin {
-  Twin { tab: start_game(), game: Game(World(Country(), home, :boat), []) }
-}
+pub fn Twin.new() -> Twin { Twin { tab: start_game(), game: new_game() } }
 
 pub fn Twin.with_dare(number: Int, goal: Goal, start: Spot) -> Twin {
-  dare = Dare { number, swaps: 0, goal }
-  game = Game(World(Country(), start, :boat), [], ribbons: ribbons_before(number), left_open: dare)
-  Twin { tab: start_dare(number, goal, start), game }
+  Twin { tab: start_dare(number, goal, start), game: game_with_dare(number, goal, start) }
 }
 
 // One frame of both games, with a tap of the key for `way`, and a hop if a rope is near.

@@ -1,7 +1,7 @@
 import ./country { Country }
-import ./dare { Dare, Ribbon }
+import ./dare { Ribbon }
 import ./game { Event, Game }
-import ./goal { crossing_from }
+import ./samples { bay_crossing, game_with_dare, new_game, west_flag }
 import ./spot { Spot, Way, home }
 import ./swath { aimed_tick, first_sweeping_tick }
 import ./words { Word }
@@ -18,9 +18,7 @@ type Play {
   verdicts: List<Event> = [],
 }
 
-fn fresh_play(companion: Word = :boat) -> Play {
-  Play { game: Game(World(Country(), home, companion), []) }
-}
+fn fresh_play(companion: Word = :boat) -> Play { Play { game: new_game(companion: companion) } }
 
 // Plays for a millisecond, with a hop if "Hop!" shows.
 fn Play.pass(edit self) {
@@ -126,8 +124,7 @@ test "a wide rope that's called stays wide" {
 }
 
 test "called ropes count for a dare" {
-  dare = Dare { number: 1, swaps: 0, goal: :stand(home, :tray) }
-  var play = Play { game: Game(World(Country(), home, :boat), [], left_open: dare) }
+  var play = Play { game: game_with_dare(1, :stand(home, :tray), home) }
   for _ in 0..3 {
     expect play.game.ribbons.is_empty()
     play.go_to(play.now + 1000)
@@ -139,9 +136,7 @@ test "called ropes count for a dare" {
 }
 
 test "a try goes on through calls, and is won" {
-  west = Spot { x: -18, y: 44 }
-  dare = Dare { number: 1, swaps: 0, goal: crossing_from(west) }
-  var play = Play { game: Game(World(Country(), west, :boat), [], left_open: dare) }
+  var play = Play { game: game_with_dare(1, bay_crossing, west_flag) }
   play.build_run(2)
   play.ways = [:east]
   while play.game.dare.attempt is :under_way(_) {
@@ -203,7 +198,7 @@ test "a called rope falls from where it was, with no leap and no going back" {
 // The walker backs away to the last row that the rope sweeps, so the next turn begins before their
 // jump is judged.
 test "a rope that's called before the last is judged has a verdict of its own" {
-  var play = Play { game: Game(World(Country(), Spot { x: 0, y: -5 }, :boat), []) }
+  var play = Play { game: new_game(Spot { x: 0, y: -5 }) }
   play.build_run(1)
   while play.game.world.tick < aimed_tick { play.pass() }
   play.hops = false
@@ -231,7 +226,7 @@ test "for someone who stands still, calls never change what anything becomes" (
 ) {
   set_time_limit(120s)
   var plain = World(Country(), Spot { x, y }, :boat)
-  var play = Play { game: Game(plain, []) }
+  var play = Play { game: new_game(Spot { x, y }) }
   for (delay, hops) in turns {
     play.hops = hops
     swing = plain.swing

@@ -1,11 +1,10 @@
-import ./country { Country }
 import ./game { Event, Game }
-import ./spot { Spot, Way, home }
-import ./world { World }
+import ./samples { new_game }
+import ./spot { Spot, Way }
 
 // A fresh game's first 3.3 s, with one hop. It gives each verdict's time, and the game at the end.
 fn first_rope(hop_at: Int, south_from: Int?) -> (List<(Int, Event)>, Game) {
-  var game = Game(World(Country(), home, :boat), []), verdicts = List<(Int, Event)>()
+  var game = new_game(), verdicts = List<(Int, Event)>()
   for now in 0..3300 {
     if now == hop_at { expect game.is_time_to_hop() == (now >= 2280) and game.hop() }
     ways: List<Way> = if south_from is some(from) and from <= now < 3000 { [:south] } else { [] }
@@ -33,7 +32,7 @@ test "a hop before the cue trips, whether the walker stands or walks away" {
 }
 
 test "a walker who's held up is cued again, and may hop again, as if they had landed" {
-  var game = Game(World(Country(), home, :boat), [])
+  var game = new_game()
   for _ in 0..23 { _ = game.advance(100, []) }
   expect game.hop()
   for _ in 0..599 { _ = game.advance(1, [:south]) }
@@ -43,7 +42,7 @@ test "a walker who's held up is cued again, and may hop again, as if they had la
 }
 
 test "a hop on the cue of a rope that then misses does nothing for the next rope" {
-  var game = Game(World(Country(), home, :boat), []), events = List<Event>()
+  var game = new_game(), events = List<Event>()
   for _ in 0..18 { _ = game.advance(100, []) }
   for _ in 0..9 { _ = game.advance(100, [:south]) }
   expect game.is_time_to_hop() and game.hop()
@@ -59,7 +58,7 @@ test "no rope trips a walker who hopped on its cue, at any pace and on any walk"
   reaction: u8,
 ) {
   set_time_limit(120s)
-  var game = Game(World(Country(), home, :boat), [])
+  var game = new_game()
   run = each(0, 3, 14)
   while game.streak < run {
     if game.is_time_to_hop() { expect game.hop() }

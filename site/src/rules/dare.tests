@@ -1,16 +1,7 @@
 import random
 import ./game { Event, Game }
-import ./goal { crossing_from }
+import ./samples { bay_crossing, east_flag, game_with_dare, new_game, ribbons_before, west_flag }
 import ./spot { Way, home }
-
-fn ribbons_up_to(last: Int) -> List<Ribbon> {
-  List.filled_by(last, i => Ribbon { number: i + 1, word: :cat })
-}
-
-fn game_with(number: Int, goal: Goal, walker: Spot, country: Country = Country()) -> Game {
-  dare = Dare { number, swaps: 0, goal }
-  Game(World(country, walker, :boat), [], ribbons: ribbons_up_to(number - 1), left_open: dare)
-}
 
 // A late hop is made while the jump waits to be judged, and is clean too.
 type Hopping = early | late | not_at_all
@@ -47,12 +38,12 @@ fn underfoot(game: Game) -> Word { game.world.country.word_at(game.world.walker)
 
 test "a dare needs a run of twice its number, up to 14" {
   (number, run) = each((1, 2), (2, 4), (3, 6), (6, 12), (7, 14), (8, 14), (500, 14))
-  game = Game(World(Country(), home, :boat), [], ribbons: ribbons_up_to(number - 1))
+  game = new_game(ribbons: ribbons_before(number))
   expect game.dare.number == number and game.dare.run_needed() == run
 }
 
 test "a standing dare takes the word and the run together" {
-  var game = game_with(1, :stand(home, :tray), home)
+  var game = game_with_dare(1, :stand(home, :tray), home)
   for (word, run) in [(Word.tray, 1), (Word.bay, 2)] {
     stay_for_a_rope(edit game)
     expect underfoot(game) == word and game.streak == run and game.ribbons.is_empty()
@@ -64,7 +55,7 @@ test "a standing dare takes the word and the run together" {
 }
 
 test "the rope that trips the walker wins nothing, though it makes the word" {
-  var game = game_with(1, :stand(home, :tray), home)
+  var game = game_with_dare(1, :stand(home, :tray), home)
   for (hopping, word, run) in [
     (Hopping.early, Word.tray, 1), (Hopping.early, Word.bay, 2), (Hopping.not_at_all, Word.tray, 0),
     (Hopping.early, Word.tray, 0), (Hopping.early, Word.spray, 1),
@@ -78,7 +69,7 @@ test "the rope that trips the walker wins nothing, though it makes the word" {
 }
 
 test "being beside the flag wins nothing, and stepping onto it wins at once" {
-  var game = game_with(1, :stand(home, :tray), home.beside(:south))
+  var game = game_with_dare(1, :stand(home, :tray), home.beside(:south))
   for _ in 0..3 { stay_for_a_rope(edit game) }
   expect game.world.country.word_at(home) == :tray and game.ribbons.is_empty()
   expect game.advance(1, [:north]).has(:won(Ribbon { number: 1, word: :tray }))
@@ -94,7 +85,7 @@ test "someone who stays on the flag and jumps cleanly wins the hardest dare with
   expect family.size == family_size
   for word in family {
     for ropes_gone in 0..8 {
-      var game = game_with(7, :stand(flag, word), flag)
+      var game = game_with_dare(7, :stand(flag, word), flag)
       for _ in 0..ropes_gone { stay_for_a_rope(edit game, hopping: :not_at_all) }
 
       // A rope that was already passing when they arrived would be the 32nd.
@@ -104,11 +95,8 @@ test "someone who stays on the flag and jumps cleanly wins the hardest dare with
   }
 }
 
-const west_flag = Spot { x: -18, y: 44 }
-const east_flag = Spot { x: 2, y: 44 }
-
 test "a try begins at whichever flag the walker first has the run on" {
-  var game = game_with(3, crossing_from(west_flag), east_flag)
+  var game = game_with_dare(3, bay_crossing, east_flag)
   build_run(edit game, 5)
   walk(edit game, :west, 9)
   expect game.dare.next_flag(game.world.walker) == east_flag
@@ -127,7 +115,7 @@ test "a try begins at whichever flag the walker first has the run on" {
 }
 
 fn game_in_a_try() -> Game {
-  var game = game_with(3, crossing_from(west_flag), west_flag)
+  var game = game_with_dare(3, bay_crossing, west_flag)
   build_run(edit game, 6)
   expect game.dare.attempt == :under_way(east_flag)
   game
@@ -175,7 +163,7 @@ test "holding toward the other flag and jumping cleanly wins, whatever the land 
 
   (start, way) = if is_eastward { (west_flag, Way.east) } else { (east_flag, Way.west) }
   number = [3, 6, 9][rng.below(3)]
-  var game = game_with(number, crossing_from(west_flag), start, country: country)
+  var game = game_with_dare(number, bay_crossing, start, country: country)
   build_run(edit game, game.dare.run_needed())
   for _ in 0..rng.below(700) { play(edit game, []) }
   while game.dare.attempt is :under_way(_) {

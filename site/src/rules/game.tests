@@ -1,7 +1,4 @@
-import ./country { Country }
-import ./spot { home }
-
-fn new_game() -> Game { Game(World(Country(), home, :boat), []) }
+import ./samples { new_game }
 
 fn Game.hold(edit self, ms: Int, ways: [Way]) -> List<Event> {
   var events = List<Event>()
@@ -66,7 +63,7 @@ test "someone who hopped too early clears the rope by hopping again when they're
 
 test "a coat keeps the walker up for longer" {
   companion = each(Word.boat, Word.goat, Word.coat)
-  var game = Game(World(Country(), home, companion), [])
+  var game = new_game(companion: companion)
   expect game.hop()
   game.wait(600)
   expect game.flight.is_running() == (companion == :coat)
@@ -86,14 +83,14 @@ test "someone who sets off at once has a swatch of where they stood" {
 }
 
 test "a blocked walker takes their second choice, or is told what's in the way" {
-  var game = Game(World(Country(), Spot { x: 1, y: -1 }, :goat), [])
+  var game = new_game(Spot { x: 1, y: -1 }, companion: :goat)
   expect game.advance(50, [:east]) == [:blocked(:lake)]
   expect game.advance(1, [:east, :west]).has(:stepped)
   expect game.world.walker == Spot { x: 0, y: -1 }
 }
 
 test "someone who never jumps can still hold any course" (x: i16, y: i16, way: Way) {
-  var game = Game(World(Country(), Spot { x, y }, :coat), [])
+  var game = new_game(Spot { x, y }, companion: :coat)
   for _ in 0..3 {
     start = game.world.walker
     _ = game.hold(3 * (3200 + giggle_ms), [way])
@@ -115,7 +112,7 @@ test "the cue counts down to the very moment that the rope comes, at any pace" {
 // The rope reaches the walker's row on tick 27, and a tick lasts 25 ms.
 test "someone who runs at a wide rope at full speed has their boat's line from the first step" {
   (sets_off_at, chanted_ms) = each((12, 374), (20, 174))
-  var game = Game(World(Country(), Spot { x: 5, y: -12 }, :boat), [])
+  var game = new_game(Spot { x: 5, y: -12 })
   for _ in 0..15 { game.clear_next_rope() }
   while game.world.swing != :wide_east or game.world.tick < sets_off_at { game.wait(1) }
   companion = game.world.companion

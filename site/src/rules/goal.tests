@@ -1,3 +1,4 @@
+import ./samples { east_flag, west_flag }
 import ./spot { home }
 import ./words { families }
 
@@ -52,7 +53,7 @@ test "flags are set in every direction" {
 }
 
 test "every third dare is a crossing, unless no stretch is in range" {
-  expect crossings_round(home, Country()).has(:cross(Spot { x: -18, y: 44 }, Spot { x: 2, y: 44 }))
+  expect crossings_round(home, Country()).has(:cross(west_flag, east_flag))
   for number in 1..=7 {
     goal = choose_goal(number, home, Country(), first_book(), none, 0)
     expect (goal is :cross(_, _)) == (number is 3 | 6)

@@ -1,5 +1,6 @@
 import codec
 import sha256
+import ./samples { bay_crossing, east_flag, new_game, ribbons_before }
 import ./spot { Way }
 import ./words { Rope }
 
@@ -27,7 +28,7 @@ test "saving the squares that each frame touches keeps the whole country, anywhe
   legs: Legs,
 ) {
   start = Spot { x: x / 2, y: y / 2 }
-  var game = Game(World(Country(), start, :boat), []), squares = Map<Text, Text>()
+  var game = new_game(start), squares = Map<Text, Text>()
   var swept = Set<Spot>()
   for way in legs {
     for _ in 0..27 {
@@ -107,14 +108,9 @@ test "any save at all gives a game that can be played" (journey: Journey, key: T
   expect game.advance(100, [:east]).has(:ticked(1))
 }
 
-const bay_crossing = crossing_from(Spot { x: -18, y: 44 })
-
 // The records of a game whose ribbons all have this word.
 fn records_at(number: Int, goal: Goal, word: Word = :cat, swaps: Int = 0) -> Map<Text, Text> {
-  dare_records(Dare { number, swaps, goal }, List.filled_by(number - 1, i => Ribbon {
-    number: i + 1,
-    word,
-  }))
+  dare_records(Dare { number, swaps, goal }, ribbons_before(number, word: word))
 }
 
 test "the dare and the ribbons are read back from either copy, wherever the walker has got to" (
@@ -122,8 +118,8 @@ test "the dare and the ribbons are read back from either copy, wherever the walk
   y: i16,
   won: u8,
 ) {
-  ribbons = List.filled_by(won, i => Ribbon { number: i + 1, word: Word.all[i % Word.all.size] })
-  var game = Game(World(Country(), Spot { x, y }, :boat), [], ribbons: ribbons)
+  ribbons = ribbons_before(Int(won) + 1)
+  var game = new_game(Spot { x, y }, ribbons: ribbons)
   game.swap_dare()
   saved = dare_records(game.dare, game.ribbons)
   for restored in [restore(Journey {}, saved), restore(Journey {}, Map(), spare: saved)] {
@@ -132,7 +128,7 @@ test "the dare and the ribbons are read back from either copy, wherever the walk
 }
 
 test "a dare and its ribbons are saved in a form that mustn't change" {
-  dare = Dare { number: 3, swaps: 1, goal: bay_crossing, attempt: :under_way(Spot { x: 2, y: 44 }) }
+  dare = Dare { number: 3, swaps: 1, goal: bay_crossing, attempt: :under_way(east_flag) }
   saved = dare_records(dare, [Ribbon { number: 1, word: :tray }, Ribbon { number: 2, word: :fox }])
   expect saved.map((key, text) => "{key} {text}") == [
     "ribbon:1 tray",
