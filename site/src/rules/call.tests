@@ -1,54 +1,23 @@
 import ./country { Country }
 import ./dare { Ribbon }
-import ./game { Event, Game }
+import ./game { Game }
+import ./play { Play }
 import ./samples { bay_crossing, game_with_dare, new_game, west_flag }
-import ./spot { Spot, Way, home }
+import ./spot { Spot, home }
 import ./swath { aimed_tick, first_sweeping_tick }
-import ./words { Word }
 import ./world { World }
 
-// A game with a stopwatch. The lists say when each rope touched down, and when it came underfoot.
-type Play {
-  game: Game,
-  hops: Bool = true,
-  ways: List<Way> = [],
-  now: Int = 0,
-  touchdowns: List<Int> = [],
-  meetings: List<Int> = [],
-  verdicts: List<Event> = [],
+// These tests go a millisecond at a time, and hop as soon as "Hop!" shows.
+fn play_on_cue(game: Game = new_game()) -> Play { Play { game, hopping: :on_cue } }
+
+fn begin_turn_with_run(edit play: Play, run: Int) {
+  while play.game.streak < run { play.finish_turn() }
 }
 
-fn fresh_play(companion: Word = :boat) -> Play { Play { game: new_game(companion: companion) } }
-
-// Plays for a millisecond, with a hop if "Hop!" shows.
-fn Play.pass(edit self) {
-  if @hops and @game.is_time_to_hop() { expect @game.hop() }
-  companion = @game.world.companion
-  events = @game.advance(1, @ways)
-  @now += 1
-  if events.has(:ticked(first_sweeping_tick)) { @touchdowns.push(@now) }
-  if @game.world.companion != companion { @meetings.push(@now) }
-  @verdicts += events.filter(event => event is :cleared | :tripped)
-}
-
-fn Play.go_to(edit self, ms: Int) {
-  while @now < ms { @pass() }
-}
-
-fn Play.finish_turn(edit self) {
-  swing = @game.world.swing
-  while @game.world.swing == swing { @pass() }
-}
-
-// This ends as a rope's turn begins.
-fn Play.build_run(edit self, run: Int) {
-  while @game.streak < run { @finish_turn() }
-}
-
-fn Play.ms_to_touchdown(self) -> Int {
-  var later = self
-  while later.touchdowns.size == @touchdowns.size { later.pass() }
-  later.now - @now
+fn time_to_touchdown(play: Play) -> Int {
+  var later = play
+  while later.touchdowns.size == play.touchdowns.size { later.pass() }
+  later.now - play.now
 }
 
 fn expect_same_land(world: World, other: World) {
@@ -62,13 +31,13 @@ fn expect_same_land(world: World, other: World) {
 }
 
 test "with no calls, the ropes keep their times" {
-  var play = fresh_play()
+  var play = play_on_cue()
   play.go_to(8200)
   expect play.touchdowns[0] == 2300 and play.meetings == [2700, 5580, 8172]
 }
 
 test "a called rope drops and sweeps as usual, and the next takes its usual time" {
-  var play = fresh_play()
+  var play = play_on_cue()
   play.go_to(1000)
   expect play.game.call_rope()
   play.go_to(1600)
@@ -79,20 +48,20 @@ test "a called rope drops and sweeps as usual, and the next takes its usual time
 }
 
 test "a call in a giggle does nothing, and isn't kept" {
-  var play = Play { ..fresh_play(), hops: false }
+  var play = Play { game: new_game() }
   play.go_to(1000)
   expect play.game.call_rope()
   play.go_to(2200)
   expect play.verdicts == [:tripped] and not play.game.call_rope()
   play.go_to(6100)
 
-  var uncalled = Play { ..fresh_play(), hops: false }
+  var uncalled = Play { game: new_game() }
   uncalled.go_to(7200)
   expect play.meetings == [1600, 1600 + 4399] and uncalled.meetings == [2700, 2700 + 4399]
 }
 
 test "a call during a sweep does nothing, and isn't kept" {
-  var play = fresh_play()
+  var play = play_on_cue()
   play.go_to(each(2300, 2500, 3149))
   expect not play.game.call_rope()
   play.go_to(5600)
@@ -100,7 +69,7 @@ test "a call during a sweep does nothing, and isn't kept" {
 }
 
 test "a second call doesn't hurry a rope that's dropping, or hold it back" {
-  var play = fresh_play()
+  var play = play_on_cue()
   play.go_to(1000)
   expect play.game.call_rope()
   play.go_to(each(1000, 1030, 1199))
@@ -110,10 +79,10 @@ test "a second call doesn't hurry a rope that's dropping, or hold it back" {
 }
 
 test "a wide rope that's called stays wide" {
-  var play = fresh_play(), uncalled = fresh_play()
-  play.build_run(3)
+  var play = play_on_cue(), uncalled = play_on_cue()
+  begin_turn_with_run(edit play, 3)
   play.go_to(play.now + 500)
-  expect play.game.call_rope() and play.ms_to_touchdown() == 200
+  expect play.game.call_rope() and time_to_touchdown(play) == 200
   row = play.game.world.swath.spots().filter(spot => spot.y == 0).map(spot => spot.x)
   expect row.min() == 2 and row.max() == 12 and play.game.ms_to_rope() is none
   play.finish_turn()
@@ -124,7 +93,7 @@ test "a wide rope that's called stays wide" {
 }
 
 test "called ropes count for a dare" {
-  var play = Play { game: game_with_dare(1, :stand(home, :tray), home) }
+  var play = play_on_cue(game_with_dare(1, :stand(home, :tray), home))
   for _ in 0..3 {
     expect play.game.ribbons.is_empty()
     play.go_to(play.now + 1000)
@@ -136,12 +105,11 @@ test "called ropes count for a dare" {
 }
 
 test "a try goes on through calls, and is won" {
-  var play = Play { game: game_with_dare(1, bay_crossing, west_flag) }
-  play.build_run(2)
-  play.ways = [:east]
+  var play = play_on_cue(game_with_dare(1, bay_crossing, west_flag))
+  begin_turn_with_run(edit play, 2)
   while play.game.dare.attempt is :under_way(_) {
     if play.game.world.tick == 5 { expect play.game.call_rope() }
-    play.pass()
+    play.pass([:east])
   }
 
   expect play.game.ribbons == [Ribbon { number: 1, word: :bay }]
@@ -149,22 +117,22 @@ test "a try goes on through calls, and is won" {
 
 test "a call opens a blocked way sooner" {
   (calls, steps_at) = each((true, 1601), (false, 2701))
-  var play = Play { ..fresh_play(companion: :coat), ways: [:east] }
-  play.go_to(1000)
+  var play = play_on_cue(new_game(companion: :coat))
+  play.go_to(1000, [:east])
   if calls { expect play.game.call_rope() }
-  while play.game.world.walker == home { play.pass() }
+  while play.game.world.walker == home { play.pass([:east]) }
   expect play.now == steps_at and play.game.world.country.word_at(home.beside(:east)) == :tray
 }
 
 test "at any pace and moment, a called rope is down in 200 ms, no later, and when the cue says" {
   set_time_limit(120s)
-  var play = fresh_play()
-  play.build_run(each(0, 1, 8, 10, 13, 14))
-  uncalled = play.now + play.ms_to_touchdown()
+  var play = play_on_cue()
+  begin_turn_with_run(edit play, each(0, 1, 8, 10, 13, 14))
+  uncalled = play.now + time_to_touchdown(play)
   while play.now < uncalled {
     // This tries each moment near the fixing of the aim, and a sample of the rest.
     if play.game.world.tick == aimed_tick - 1 or play.now % 37 == 0 or play.now == uncalled - 1 {
-      var called = Play { game: play.game, now: play.now }
+      var called = Play { ..play_on_cue(play.game), now: play.now }
       expect called.game.call_rope()
       due = called.now + (called.game.ms_to_rope() else panic("these ropes aren't wide"))
       while called.now < due {
@@ -182,7 +150,7 @@ test "at any pace and moment, a called rope is down in 200 ms, no later, and whe
 }
 
 test "a called rope falls from where it was, with no leap and no going back" {
-  var play = fresh_play()
+  var play = play_on_cue()
   play.go_to(each(0, 1099, 1799, 1800, 2050))
   var shown = play.game.smooth_tick()
   expect play.game.call_rope()
@@ -198,19 +166,17 @@ test "a called rope falls from where it was, with no leap and no going back" {
 // The walker backs away to the last row that the rope sweeps, so the next turn begins before their
 // jump is judged.
 test "a rope that's called before the last is judged has a verdict of its own" {
-  var play = Play { game: new_game(Spot { x: 0, y: -5 }) }
-  play.build_run(1)
+  var play = play_on_cue(new_game(Spot { x: 0, y: -5 }))
+  begin_turn_with_run(edit play, 1)
   while play.game.world.tick < aimed_tick { play.pass() }
-  play.hops = false
-  play.ways = [:north]
-  while play.game.world.walker.y > -9 { play.pass() }
-  play.ways = []
+  play.hopping = :not_at_all
+  play.walk(:north, 4)
   play.finish_turn()
   expect play.meetings.size == 2 and play.verdicts == [:cleared] and play.game.call_rope()
 
   is_clean = each(true, false)
   if is_clean { expect play.game.hop() }
-  expect play.ms_to_touchdown() == if is_clean { 200 } else { 200 + 1199 }
+  expect time_to_touchdown(play) == if is_clean { 200 } else { 200 + 1199 }
 
   // Whoever hopped can't hop again in time for "Hop!", and has to be a little late.
   while play.meetings.size < 3 { play.pass() }
@@ -226,9 +192,9 @@ test "for someone who stands still, calls never change what anything becomes" (
 ) {
   set_time_limit(120s)
   var plain = World(Country(), Spot { x, y }, :boat)
-  var play = Play { game: new_game(Spot { x, y }) }
+  var play = play_on_cue(new_game(Spot { x, y }))
   for (delay, hops) in turns {
-    play.hops = hops
+    play.hopping = if hops { :on_cue } else { :not_at_all }
     swing = plain.swing
     calls_at = play.now + 12 * Int(delay)
     while play.game.world.swing == swing {
