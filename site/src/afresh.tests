@@ -1,5 +1,7 @@
 import test_tabs { BrowserTab, css, wait }
-import ./helpers { start_dare, start_game, text_of }
+import ./helpers {
+  ask_to_forget, book_button, open_book, reload_and_jump_in, start_dare, start_game, text_of,
+}
 import ./rules/spot { Spot, home }
 
 with test_tabs
@@ -10,10 +12,9 @@ const fresh_game = "0 clean jumps slowly · best 0|Dare 1|Your boat can cross wa
 // The run, the dare, the place, the swatches and the wood to the west, as a new visit finds them.
 fn next_visit(tab: BrowserTab) -> Text {
   wait(200ms)
-  tab.reload()
-  tab.click("Jump in")
+  reload_and_jump_in(tab)
   wood = if tab.is_visible("trees to bees") { "trees" } else { "bees" }
-  book = tab.name_of(css(".tools button:first-child"))
+  book = tab.name_of(book_button())
   "{text_of(tab, ".tally, .dare .number, .situation")}|{book}|{wood}"
 }
 
@@ -28,13 +29,6 @@ fn start_old_game() -> BrowserTab {
   tab = start_dare(2, :stand(home, :hay), Spot { x: -1, y: 0 })
   clear_a_called_rope(tab)
   tab
-}
-
-fn ask_to_forget(tab: BrowserTab) {
-  tab.click(css(".tools button:first-child"))
-  tab.click("Start afresh")
-  tab.click("Forget it all")
-  wait(200ms)
 }
 
 // A killed browser sets the slots back, and a tab that's behind may write anything that it had.
@@ -96,7 +90,7 @@ test "the warning of a refused fresh start has gone when the book is next opened
   ask_to_forget(tab)
   expect tab.has_text(css(".book footer [role=alert]"), "the game couldn't start afresh")
   tab.click("Close")
-  tab.click(css(".tools button:first-child"))
+  open_book(tab)
   expect tab.count(css(".book [role=alert]")) == 0
   expect text_of(tab, ".book footer p")
     == "The gold rope moves along each row and round again. The white rope goes back."

@@ -1,5 +1,8 @@
 import test_tabs { BrowserTab, css, wait }
-import ./helpers { clear_three_ropes, open_game, start_dare, start_game, text_of }
+import ./helpers {
+  clear_three_ropes, open_book, open_game, reload_and_jump_in, show_at_size, start_dare, start_game,
+  text_of,
+}
 import ./rules/atlas { first_word }
 import ./rules/spot { Spot, home }
 import ./twin { Twin }
@@ -13,8 +16,7 @@ test "a reload finds the walker, the goat and the changed land as they were left
   wait(2500ms)
   tab.press("space")
   wait(800ms)
-  tab.reload()
-  tab.click("Jump in")
+  reload_and_jump_in(tab)
   expect text_of(tab, ".situation") == "Your goat can climb anything. 1 west of home"
   expect text_of(tab, ".tally") == "0 clean jumps slowly · best 1"
   lines = tab.texts(css(".hem li"))
@@ -100,8 +102,7 @@ test "what a rope changed while storage was full is saved with the next step" {
   tab.press("right")
   wait(100ms)
   tab.press("escape")
-  tab.reload()
-  tab.click("Jump in")
+  reload_and_jump_in(tab)
   expect text_of(tab, ".situation") == "Your goat can climb anything. 1 east of home"
   lines = tab.texts(css(".hem li"))
   expect lines.has("bees to seas") and lines.has("snake to cake") and not lines.has("trees to bees")
@@ -114,8 +115,7 @@ test "a paused game is saved once there's room, and its notice doesn't flicker u
   always(() => tab.has_text(css("body"), failure_notice), () => wait(1100ms))
   tab.set_storage_full(false)
   wait(1100ms)
-  tab.reload()
-  tab.click("Jump in")
+  reload_and_jump_in(tab)
   expect text_of(tab, ".situation") == "Your goat can climb anything. At home"
   expect text_of(tab, ".tally") == "0 clean jumps slowly · best 1"
   lines = tab.texts(css(".hem li"))
@@ -133,8 +133,7 @@ test "a tab that couldn't save doesn't undo what another has saved since" {
   first.set_storage_full(false)
   second.press("down")
   wait(1500ms)
-  second.reload()
-  second.click("Jump in")
+  reload_and_jump_in(second)
   expect second.is_visible("1 south of home")
 }
 
@@ -155,9 +154,8 @@ test "the notice of a failed save covers no button, label or line, and goes once
   tab = clear_first_rope_with_storage_full()
   for is_paused in [false, true] {
     if is_paused { tab.press("escape") }
-    for (width, height) in [(360, 700), (800, 360), (1280, 800)] {
-      tab.resize(width, height)
-      wait(100ms)
+    for size in [(360, 700), (800, 360), (1280, 800)] {
+      show_at_size(tab, size)
       notice = tab.bounding_box(css("[role=alert]", showing: failure_notice))
       others = tab.bounding_boxes(css(".field button, .hem li, .tally, .dare, .situation"))
       expect not others.any(other => other.overlaps(notice))
@@ -189,8 +187,7 @@ test "going back to a tab that couldn't save keeps the swatches and the run won 
   first.click("Carry on")
   first.press("right")
   wait(400ms)
-  first.reload()
-  first.click("Jump in")
+  reload_and_jump_in(first)
   expect text_of(first, ".tally") == "0 clean jumps slowly · best 1"
   expect first.is_visible("Sample book, 4 of 42")
 }
@@ -205,8 +202,7 @@ test "the swatches and the best run are kept, whatever becomes of the saved jour
   wait(400ms)
   for journey in [older, none, "\{\"x\":"] {
     tab.store(:local, "journey", journey)
-    tab.reload()
-    tab.click("Jump in")
+    reload_and_jump_in(tab)
     expect text_of(tab, ".tally") == "0 clean jumps slowly · best 1"
     expect tab.is_visible("Sample book, 4 of 42")
   }
@@ -221,8 +217,7 @@ test "a ribbon and the next dare are kept, whatever becomes of their second copy
   expect card.starts_with("Dare 2 ")
   for spare in [older, none, "\{\"records\":"] {
     tab.store(:local, "dares", spare)
-    tab.reload()
-    tab.click("Jump in")
+    reload_and_jump_in(tab)
     expect text_of(tab, ".dare") == card
   }
 }
@@ -238,8 +233,7 @@ test "a ribbon that's won while storage is full is saved once there's room" {
   wait(1100ms)
   expect not tab.has_text(css("body"), failure_notice)
   expect (tab.stored(:local, "dares") else "").contains(`"ribbon:1":"tray"`)
-  tab.reload()
-  tab.click("Jump in")
+  reload_and_jump_in(tab)
   expect card.starts_with("Dare 2 ") and text_of(tab, ".dare") == card
 }
 
@@ -259,9 +253,8 @@ test "two tabs that can't save both win dare 1 at once, and it has one ribbon" {
   for tab in tabs { tab.set_storage_full(false) }
   wait(1100ms)
   for tab in tabs {
-    tab.reload()
-    tab.click("Jump in")
-    tab.click(css(".tools button:first-child"))
+    reload_and_jump_in(tab)
+    open_book(tab)
     expect text_of(tab, ".dare .number, .book h3, .ribbon") == "Dare 2|1 ribbon|1"
   }
 }

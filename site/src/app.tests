@@ -1,5 +1,6 @@
 import test_tabs { css, wait }
-import ./helpers { open_game, start_game, text_of }
+import ./helpers { ask_to_forget, open_game, reload_and_jump_in, start_game, start_saved, text_of }
+import ./rules/keepsake { Journey }
 import ./twin { Twin }
 
 with test_tabs
@@ -129,8 +130,7 @@ test "the sound stays off, though Space is pressed while its button has the focu
   expect tab.attribute("Sound", "aria-pressed") == "true"
   tab.click("Sound")
   tab.press("space")
-  tab.reload()
-  tab.click("Jump in")
+  reload_and_jump_in(tab)
   expect tab.attribute("Sound", "aria-pressed") == "false"
 }
 
@@ -138,13 +138,9 @@ test "the sound stays off after a fresh start" {
   set_time_limit(120s)
   tab = start_game()
   tab.click("Sound")
-  tab.click(css(".tools button:first-child"))
-  tab.click("Start afresh")
-  tab.click("Forget it all")
-  wait(200ms)
+  ask_to_forget(tab)
   expect tab.is_visible("Jump in")
-  tab.reload()
-  tab.click("Jump in")
+  reload_and_jump_in(tab)
   expect tab.attribute("Sound", "aria-pressed") == "false"
 }
 
@@ -152,11 +148,7 @@ test "the sound stays off after a fresh start" {
 test "a coat's longer hop clears the first rope from 2.1 s, but not from 2 s" {
   set_time_limit(120s)
   (hop_at, run) = each((2100ms, "1 clean jump"), (2000ms, "0 clean jumps"))
-  tab = open_game()
-  tab.store(:local, "journey", `{"companion":"coat"}`)
-  tab.reload()
-  wait(200ms)
-  tab.click("Jump in")
+  tab = start_saved(Journey { companion: "coat" })
   wait(hop_at)
   tab.press("space")
   wait(3s - hop_at)

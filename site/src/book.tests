@@ -1,10 +1,10 @@
-import json
 import test_tabs { BrowserTab, css, wait }
-import ./helpers { clear_three_ropes, open_game, start_dare, start_game, text_of }
+import ./helpers {
+  clear_three_ropes, every_swatch, open_book, start_dare, start_game, start_saved, text_of,
+}
 import ./rules/keepsake { Journey }
 import ./rules/samples { bay_crossing }
 import ./rules/spot { home }
-import ./rules/words { Word }
 
 with test_tabs
 
@@ -48,14 +48,9 @@ test "starting afresh asks first, and then forgets everything" {
   expect tab.is_visible("Sample book, 2 of 42") and tab.is_visible("slowly · best 0")
 }
 
-fn open_book(tab: BrowserTab) { tab.click(css(".tools button:first-child")) }
-
 test "a book that has every swatch says so, and has no blank" {
   set_time_limit(120s)
-  tab = open_game()
-  tab.store(:local, "journey", json.encode(Journey { found: Word.all.map(word => "{word.name}") }))
-  tab.reload()
-  tab.click("Jump in")
+  tab = start_saved(Journey { found: every_swatch() })
   open_book(tab)
   expect text_of(tab, ".book header p") == "You've found every rhyme in the country!"
   expect tab.count(css(".book .found")) == 42 and tab.count(css(".book .blank")) == 0

@@ -1,7 +1,6 @@
-import json
 import test_tabs { BrowserTab, css, wait }
 import ./boxes { expect_nothing_hidden }
-import ./helpers { open_game, screen_sizes, start_game }
+import ./helpers { Land, screen_sizes, scrambled_land, show_at_size, start_game, start_saved }
 import ./rules/country { Country }
 import ./rules/keepsake { Journey, square_digits, square_key, square_of }
 import ./rules/spot { Spot, Way }
@@ -63,15 +62,9 @@ fn changes_between(before: World, after: World) -> Set<Text> {
 
 test "a long verse fits the border, and the labels keep clear of each other" {
   set_time_limit(120s)
-  tab = open_game()
 
-  // These digits scramble the four squares round home, so the verse has five whole families.
-  for key in ["0,0", "-8,0", "0,-8", "-8,-8"] {
-    tab.store_file("country/{key}", "\"{"01230".repeat(13)}\"".bytes)
-  }
-
-  tab.reload()
-  tab.click("Jump in")
+  // With the four squares round home scrambled, the verse has five whole families.
+  tab = start_saved(Journey {}, land: scrambled_land([-8, 0], [-8, 0]))
   expect_legible(tab, 19)
 }
 
@@ -79,30 +72,23 @@ test "a long verse fits the border, and the labels keep clear of each other" {
 test "the longest verses can still be read" {
   set_time_limit(120s)
   (walker, line_count) = each((Spot { x: -52, y: 46 }, 33), (Spot { x: 19_614, y: 19_884 }, 38))
-  tab = open_game()
-  country = scrambled_round(walker)
-  for corner in Set.of(Swing.first.aim_at(walker).spots().map(square_of)) {
-    tab.store_file("country/{square_key(corner)}", "\"{square_digits(country, corner)}\"".bytes)
-  }
-
-  tab.store(:local, "journey", json.encode(Journey { x: walker.x, y: walker.y }))
-  tab.reload()
-  tab.click("Jump in")
+  tab = start_saved(Journey { x: walker.x, y: walker.y }, land: most_varied_land(walker))
   expect_legible(tab, line_count)
+}
+
+// Many families meet at this place, so its verses are long.
+fn start_on_scrambled_land(
+  digits: Str,
+  companion: Str = "boat",
+  is_touch: Bool = false,
+) -> BrowserTab {
+  land = scrambled_land([-64, -56, -48], [40, 48], digits: digits)
+  start_saved(Journey { x: -52, y: 46, companion }, land: land, is_touch: is_touch)
 }
 
 test "a verse of 31 lines, with the longest fourth along the top, covers no label" {
   set_time_limit(120s)
-  tab = open_game()
-  for x in [-64, -56, -48] {
-    for y in [40, 48] {
-      tab.store_file("country/{x},{y}", "\"{"01230".repeat(13)}\"".bytes)
-    }
-  }
-
-  tab.store(:local, "journey", json.encode(Journey { x: -52, y: 46 }))
-  tab.reload()
-  tab.click("Jump in")
+  tab = start_on_scrambled_land("01230")
   wait(600ms)
   expect tab.texts(css(".hem li"))[3] == "fountain to mountain"
   expect_legible(tab, 31)
@@ -112,16 +98,7 @@ test "a verse of 31 lines, with the longest fourth along the top, covers no labe
 test "no verse on a walk over scrambled land reaches a label, a button or the walker" {
   set_time_limit(300s)
   (digits, is_touch) = each(("01230", true), ("3102213", false))
-  tab = open_game(is_touch: is_touch)
-  for x in [-64, -56, -48] {
-    for y in [40, 48] {
-      tab.store_file("country/{x},{y}", "\"{digits.repeat(13)}\"".bytes)
-    }
-  }
-
-  tab.store(:local, "journey", json.encode(Journey { x: -52, y: 46, companion: "goat" }))
-  tab.reload()
-  tab.click("Jump in")
+  tab = start_on_scrambled_land(digits, companion: "goat", is_touch: is_touch)
   for key in ["left", "up", "right"] {
     line_count = tab.count(css(".hem li"))
     expect line_count >= 24
@@ -132,9 +109,10 @@ test "no verse on a walk over scrambled land reaches a label, a button or the wa
 }
 
 // Puts as many different words under the first rope as will go.
-fn scrambled_round(walker: Spot) -> Country {
+fn most_varied_land(walker: Spot) -> Land {
   var country = Country(), used = Set.of([Word.boat])
-  for spot in Swing.first.aim_at(walker).spots() {
+  spots = Swing.first.aim_at(walker).spots()
+  for spot in spots {
     for _ in 0..3 {
       if used.has(country.word_at(spot)) { country.brush(spot, :onward) }
     }
@@ -142,14 +120,13 @@ fn scrambled_round(walker: Spot) -> Country {
     used.add(country.word_at(spot))
   }
 
-  country
+  Map.of(spots.map(square_of), corner => (square_key(corner), square_digits(country, corner)))
 }
 
 // Each line's letters are at least 10 pixels high, and are on the screen with nothing over them.
 fn expect_legible(tab: BrowserTab, line_count: Int) {
   for (width, height) in reverse screen_sizes {
-    tab.resize(width, height)
-    wait(100ms)
+    show_at_size(tab, (width, height))
     letters = tab.bounding_boxes(css(".hem li span"))
     expect letters.size == line_count
     for box in letters { expect min(box.width, box.height) >= 10.0 }

@@ -8,67 +8,65 @@ import ./scene/flourishes { cue_place, giggle_place }
 import ./scene/girls { on_screen, stature }
 import ./scene/lens { Lens, Point }
 
-fn box_on(stage: BoundingBox, middle: Point, half: Point) -> BoundingBox {
-  corner = vec2(stage.x, stage.y) + middle - half
+// The canvas's box, and how it shows a walker who stands at home.
+type Picture { stage: BoundingBox, lens: Lens }
+
+fn Picture.new(tab: BrowserTab) -> Picture {
+  stage = tab.bounding_box(css("#stage"))
+  Picture { stage, lens: Lens(stage.width, stage.height, vec2(0.0, 0.0)) }
+}
+
+fn Picture.box(self, middle: Point, half: Point) -> BoundingBox {
+  corner = vec2(@stage.x, @stage.y) + middle - half
   BoundingBox { x: corner.x, y: corner.y, width: 2.0 * half.x, height: 2.0 * half.y }
+}
+
+// A box whose middle is `rise` paces above a point of the canvas. Its size is in paces too.
+fn Picture.box_above(self, point: Point, rise: F64, half: Point) -> BoundingBox {
+  @box(point - vec2(0.0, rise * @lens.pace), half * @lens.pace)
+}
+
+fn sixteen_headings() -> List<Point> {
+  List.filled_by(16, i => vec2((F64(i) * tau / 16.0).cos(), (F64(i) * tau / 16.0).sin()))
 }
 
 // Each girl's face with room to nod, and the walker at their tallest, as a goat that hops from a
 // crag.
 pub fn faces_and_walker(tab: BrowserTab) -> List<BoundingBox> {
-  stage = tab.bounding_box(css("#stage"))
-  lens = Lens(stage.width, stage.height, vec2(0.0, 0.0))
-  var areas = Girl.all.map(
-    girl => (on_screen(lens, girl, vec2(130.0, 108.0)), vec2(62.0, 60.0) * stature(lens))
+  picture = Picture(tab)
+  lens = picture.lens
+  faces = Girl.all.map(
+    girl => picture.box(on_screen(lens, girl, vec2(130.0, 108.0)), vec2(62.0, 60.0) * stature(lens))
   )
-  areas.push((lens.project(lens.focus) - vec2(0.0, 1.7 * lens.pace), vec2(1.8, 2.1) * lens.pace))
-  areas.map(((middle, half)) => box_on(stage, middle, half))
+  faces + [picture.box_above(lens.project(lens.focus), 1.7, vec2(1.8, 2.1))]
 }
 
 // The walker at their tallest, and "Hop!", wherever they can be. At full speed they get a pace
 // ahead of the picture.
 pub fn running_walker_and_cue(tab: BrowserTab) -> List<BoundingBox> {
-  stage = tab.bounding_box(css("#stage"))
-  lens = Lens(stage.width, stage.height, vec2(0.0, 0.0))
-  leads = List.filled_by(16, i => vec2((F64(i) * tau / 16.0).cos(), (F64(i) * tau / 16.0).sin()))
-  leads.flat_map(lead => {
+  picture = Picture(tab)
+  sixteen_headings().flat_map(lead => {
     place = lead * (1.01 / (lead.x.abs() + lead.y.abs()))
     [
-      box_on(
-        stage,
-        lens.project(place) - vec2(0.0, 1.675 * lens.pace),
-        vec2(0.85, 2.125) * lens.pace,
-      ),
-      box_on(
-        stage,
-        cue_place(lens, place) - vec2(0.0, 0.17 * lens.pace),
-        vec2(0.9, 0.38) * lens.pace,
-      ),
+      picture.box_above(picture.lens.project(place), 1.675, vec2(0.85, 2.125)),
+      picture.box_above(cue_place(picture.lens, place), 0.17, vec2(0.9, 0.38)),
     ]
   })
 }
 
 // Where the pointer would be, for each of sixteen headings.
 pub fn pointer_boxes(tab: BrowserTab) -> List<BoundingBox> {
-  stage = tab.bounding_box(css("#stage"))
-  lens = Lens(stage.width, stage.height, vec2(0.0, 0.0))
-  List.filled_by(16, i => {
-    angle = F64(i) * tau / 16.0
-    box_on(
-      stage,
-      pointer_place(lens, vec2(angle.cos(), angle.sin()), []),
-      vec2(0.5, 0.5) * (pointer_side * lens.pace),
-    )
-  })
+  picture = Picture(tab)
+  half = vec2(0.5, 0.5) * (pointer_side * picture.lens.pace)
+  sixteen_headings().map(heading => picture.box(pointer_place(picture.lens, heading, []), half))
 }
 
 // Each "hee", with room to bob.
 pub fn giggle_boxes(tab: BrowserTab) -> List<BoundingBox> {
-  stage = tab.bounding_box(css("#stage"))
-  lens = Lens(stage.width, stage.height, vec2(0.0, 0.0))
+  picture = Picture(tab)
   Girl.all.flat_map(girl => List.filled_by(3, i => {
-    (at, size) = giggle_place(lens, girl, i)
-    box_on(stage, at - vec2(0.0, 0.4 * size), vec2(1.15, 0.65) * size)
+    (at, size) = giggle_place(picture.lens, girl, i)
+    picture.box(at - vec2(0.0, 0.4 * size), vec2(1.15, 0.65) * size)
   }))
 }
 

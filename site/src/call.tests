@@ -1,5 +1,6 @@
 import test_tabs { BrowserTab, css, open_blank_tab, wait }
-import ./helpers { open_game, start_dare, start_game, text_of }
+import ./helpers { open_book, open_game, start_dare, start_game, start_saved, text_of }
+import ./rules/keepsake { Journey }
 import ./rules/spot { home }
 
 with test_tabs
@@ -52,7 +53,7 @@ test "a call in a pause or with the book open does nothing, and isn't kept" {
     tab.press("escape")
     tab.press("e")
   } else {
-    tab.click(css(".tools button:first-child"))
+    open_book(tab)
     tab.press("e")
     tab.press("escape")
   }
@@ -63,11 +64,7 @@ test "a call in a pause or with the book open does nothing, and isn't kept" {
 
 test "the button opens a blocked way while another finger steers" {
   set_time_limit(120s)
-  tab = open_game()
-  tab.store(:local, "journey", `{"companion":"coat"}`)
-  tab.reload()
-  wait(200ms)
-  tab.click("Jump in")
+  tab = start_saved(Journey { companion: "coat" })
   tab.finger_down(css("#stage"), 480, 285)
   wait(1s)
   expect text_of(tab, ".situation") == "Wait for a rope to change the bay, or call one. At home"

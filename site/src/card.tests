@@ -1,6 +1,6 @@
 import test_tabs { BrowserTab, css, wait }
 import ./boxes { faces_and_walker, giggle_boxes, pointer_boxes }
-import ./helpers { open_game, start_dare, text_of }
+import ./helpers { open_game, show_at_size, start_dare, text_of }
 import ./rules/samples { bay_crossing, east_flag }
 import ./rules/spot { Spot, home }
 import ./twin { Twin }
@@ -60,9 +60,8 @@ test "the longest cards and the pointer cover no line, face, giggle, button or l
   set_time_limit(120s)
   goal = each(bay_crossing, Goal.stand(Spot { x: -2, y: -4 }, :mountain))
   tab = start_dare(501, goal, Spot { x: 140, y: -120 })
-  for (width, height) in [(360, 700), (800, 360), (1280, 800)] {
-    tab.resize(width, height)
-    wait(100ms)
+  for size in [(360, 700), (800, 360), (1280, 800)] {
+    show_at_size(tab, size)
     card = tab.bounding_box(css(".dare"))
     others = tab.bounding_boxes(css(".hem, .field button, .tally, .situation"))
       + faces_and_walker(tab)
@@ -92,9 +91,8 @@ test "the call button covers no other button or label, nor the pointer or the wa
 }
 
 fn expect_call_button_clear(tab: BrowserTab) {
-  for (width, height) in [(360, 700), (800, 360), (1280, 800)] {
-    tab.resize(width, height)
-    wait(100ms)
+  for size in [(360, 700), (800, 360), (1280, 800)] {
+    show_at_size(tab, size)
     call = tab.bounding_box("Now!")
     drawn = faces_and_walker(tab) + pointer_boxes(tab)
     others = tab.bounding_boxes(css(".hem, .field :is(button:not(.call), .label), .toast"))

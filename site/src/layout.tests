@@ -1,14 +1,15 @@
-import json
 import test_tabs { BrowserTab, TestColor, css, wait }
 import ./boxes {
   expect_apart, expect_nothing_hidden, faces_and_walker, pointer_boxes, running_walker_and_cue,
 }
-import ./helpers { open_game, screen_sizes, start_dare, start_game, text_of }
+import ./helpers {
+  every_swatch, open_book, open_game, plant_journey, plant_land, reload_and_jump_in, screen_sizes,
+  scrambled_land, show_at_size, start_dare, start_game, text_of,
+}
 import ./rules/goal { Goal }
 import ./rules/keepsake { Journey }
 import ./rules/samples { bay_crossing }
 import ./rules/spot { Spot, home }
-import ./rules/words { Word }
 import ./scene/labels
 
 with test_tabs
@@ -17,9 +18,8 @@ test "an upright touch screen shows the pointer and both faces, and the tools ar
   set_time_limit(120s)
   tab = start_game(is_touch: true)
   expect text_of(tab, ".way") == "9 east, 13 south"
-  for (width, height) in [(375, 553), (360, 560), (360, 700)] {
-    tab.resize(width, height)
-    wait(100ms)
+  for size in [(375, 553), (360, 560), (360, 700)] {
+    show_at_size(tab, size)
     expect_apart(pointer_boxes(tab), tab.bounding_boxes(css(".field button")))
     expect_apart(faces_and_walker(tab), tab.bounding_boxes(css(".dare, .tally, .tools")))
     expect_apart(tab.bounding_boxes(css(".tools")), tab.bounding_boxes(css(".dare")))
@@ -32,8 +32,7 @@ test "the longest labels hide nothing, at each size, with a mouse or with touch"
   is_touch = each(false, true)
   goal = each(bay_crossing, Goal.stand(Spot { x: -2, y: -4 }, :mountain))
   tab = start_dare(501, goal, home, is_touch: is_touch)
-  found = Word.all.map(word => "{word.name}")
-  tab.store(:local, "journey", json.encode(Journey { x: 139, y: -120, found, best_streak: 1000 }))
+  plant_journey(tab, Journey { x: 139, y: -120, found: every_swatch(), best_streak: 1000 })
   tab.click("Carry on")
   tab.set_storage_full(true)
   tab.press("right")
@@ -41,9 +40,8 @@ test "the longest labels hide nothing, at each size, with a mouse or with touch"
   tab.key_down("left")
   wait(500ms)
   expect tab.has_text(css(".situation"), "change the mountain") and tab.count(css(".warning")) == 1
-  for (width, height) in screen_sizes {
-    tab.resize(width, height)
-    wait(100ms)
+  for size in screen_sizes {
+    show_at_size(tab, size)
     expect_nothing_hidden(tab)
     for button in tab.bounding_boxes(css(if is_touch { ".field button" } else { ".call, .hop" })) {
       expect button.height >= 44.0 and button.width >= 37.5
@@ -58,9 +56,8 @@ test "the labels lie where scene/labels.stet says that they do" {
   set_time_limit(120s)
   tab = start_dare(1, :stand(home, :hay), Spot { x: -1, y: -4 }, is_touch: true)
   tab.key_down("left")
-  for (width, height) in screen_sizes[..] + [(700, 900), (701, 900)] {
-    tab.resize(width, height)
-    wait(100ms)
+  for size in screen_sizes[..] + [(700, 900), (701, 900)] {
+    show_at_size(tab, size)
     expect tab.has_text(css(".situation"), "change the mountain")
     stage = tab.bounding_box(css("#stage"))
     (right, bottom) = (stage.x + stage.width, stage.y + stage.height)
@@ -129,22 +126,20 @@ test "a full stack of notices hides nothing, at each size, with a mouse or with 
   wait(300ms)
   tab.press("right")
   wait(500ms)
-  for (width, height) in screen_sizes {
-    tab.resize(width, height)
-    wait(100ms)
+  for size in screen_sizes {
+    show_at_size(tab, size)
     expect tab.count(css(".toast")) == 3 and tab.is_visible("New swatch: fountain")
     expect_nothing_hidden(tab)
   }
 }
 
-// These digits make each step a different word, and the called rope brings two more at once.
+// Scrambled land makes each step a different word, and the called rope brings two more at once.
 test "however many swatches come at once, each is named for half a second, and nothing is hidden" {
   set_time_limit(200s)
   tab = open_game()
   tab.resize(360, 560)
-  tab.store_file("country/0,0", "\"{"01230".repeat(13)}\"".bytes)
-  tab.reload()
-  tab.click("Jump in")
+  plant_land(tab, scrambled_land([0], [0]))
+  reload_and_jump_in(tab)
   tab.press("e")
   tab.key_down("right")
   var notices = List<Text>()
@@ -156,7 +151,7 @@ test "however many swatches come at once, each is named for half a second, and n
     expect_nothing_hidden(tab)
   }
 
-  tab.click(css(".tools button:first-child"))
+  open_book(tab)
   found = tab.texts(css(".book .found")).filter(name => name is not "boat" | "bay")
   expect found.size >= 5
   expect found.filter(name => notices.count(notice => notice == "New swatch: {name}") < 5) == []

@@ -2,7 +2,9 @@ import test_tabs { BrowserTab, TestColor, css, wait }
 import vectors { vec2 }
 import ./art/marks { Dye }
 import ./art/portraits { Girl }
-import ./helpers { clear_three_ropes, open_game, start_dare, start_game, text_of }
+import ./helpers {
+  ask_to_forget, clear_three_ropes, open_game, reload_and_jump_in, start_dare, start_game, text_of,
+}
 import ./rules/samples { bay_crossing, east_flag, west_flag }
 import ./rules/spot { Spot, home }
 import ./scene/flourishes { giggle_place }
@@ -177,8 +179,7 @@ fn start_still_game(journey: Str) -> BrowserTab {
   tab = open_game()
   tab.set_reduced_motion(true)
   tab.store(:local, "journey", journey)
-  tab.reload()
-  tab.click("Jump in")
+  reload_and_jump_in(tab)
   tab
 }
 
@@ -197,9 +198,7 @@ fn expect_picture_of_a_reload(tab: BrowserTab) {
 test "starting afresh far from home brings both ropes home" {
   set_time_limit(120s)
   tab = start_still_game(`{"y":400}`)
-  tab.click(css(".tools button:first-child"))
-  tab.click("Start afresh")
-  tab.click("Forget it all")
+  ask_to_forget(tab)
   expect_picture_of_a_reload(tab)
 }
 

@@ -3,7 +3,7 @@
 import test_tabs { BrowserTab, css, wait }
 import vectors { vec2 }
 import ./art/looks { ground }
-import ./helpers { start_dare, start_game, text_of }
+import ./helpers { reload_and_jump_in, start_dare, start_game, text_of }
 import ./rules/game { Game }
 import ./rules/goal { Goal }
 import ./rules/samples { game_with_dare, new_game }
@@ -44,9 +44,7 @@ pub fn Twin.walk(edit self, way: Way, paces: Int) {
 
 // The twin keeps its country in memory, and only starts the chant again.
 pub fn Twin.reload(edit self) {
-  @tab.reload()
-  wait(200ms)
-  @tab.click("Jump in")
+  reload_and_jump_in(@tab)
   @game = Game(World(@game.world.country, @game.world.walker, @game.world.companion), [])
 }
 
