@@ -1,7 +1,6 @@
 import test_tabs { BrowserTab, css, wait }
 import ./helpers {
-  clear_three_ropes, open_book, open_game, reload_and_jump_in, show_at_size, start_dare, start_game,
-  text_of,
+  clear_three_ropes, open_book, open_game, reload_and_jump_in, start_dare, start_game, text_of,
 }
 import ./rules/atlas { first_word }
 import ./rules/spot { Spot, home }
@@ -83,7 +82,7 @@ test "the game goes on when nothing can be saved" {
   expect text_of(tab, ".tally") == "1 clean jump strolling · best 1"
 }
 
-const failure_notice = "Your changes couldn't be saved on this device."
+const failure_warning = "Your changes couldn't be saved on this device."
 
 fn clear_first_rope_with_storage_full() -> BrowserTab {
   tab = start_game()
@@ -91,7 +90,7 @@ fn clear_first_rope_with_storage_full() -> BrowserTab {
   wait(2500ms)
   tab.press("space")
   wait(800ms)
-  expect tab.has_text(css("body"), failure_notice)
+  expect text_of(tab, ".field [role=alert]") == failure_warning
   tab
 }
 
@@ -108,13 +107,14 @@ test "what a rope changed while storage was full is saved with the next step" {
   expect lines.has("bees to seas") and lines.has("snake to cake") and not lines.has("trees to bees")
 }
 
-test "a paused game is saved once there's room, and its notice doesn't flicker until then" {
+test "a paused game is saved once there's room, and its warning stays just until then" {
   set_time_limit(120s)
   tab = clear_first_rope_with_storage_full()
   tab.press("escape")
-  always(() => tab.has_text(css("body"), failure_notice), () => wait(1100ms))
+  always(() => tab.has_text(css("body"), failure_warning), () => wait(1100ms))
   tab.set_storage_full(false)
   wait(1100ms)
+  expect not tab.has_text(css("body"), failure_warning)
   reload_and_jump_in(tab)
   expect text_of(tab, ".situation") == "Your goat can climb anything. At home"
   expect text_of(tab, ".tally") == "0 clean jumps slowly · best 1"
@@ -143,28 +143,10 @@ test "a phone can still hop while storage is full" {
   tab.resize(360, 700)
   tab.set_storage_full(true)
   wait(2500ms)
-  expect tab.has_text(css("body"), failure_notice)
+  expect tab.has_text(css("body"), failure_warning)
   tab.finger_down("Hop", 43, 60)
   wait(400ms)
   expect text_of(tab, ".tally") == "1 clean jump strolling · best 1"
-}
-
-test "the notice of a failed save covers no button, label or line, and goes once all is saved" {
-  set_time_limit(120s)
-  tab = clear_first_rope_with_storage_full()
-  for is_paused in [false, true] {
-    if is_paused { tab.press("escape") }
-    for size in [(360, 700), (800, 360), (1280, 800)] {
-      show_at_size(tab, size)
-      notice = tab.bounding_box(css("[role=alert]", showing: failure_notice))
-      others = tab.bounding_boxes(css(".field button, .hem li, .tally, .dare, .situation"))
-      expect not others.any(other => other.overlaps(notice))
-    }
-  }
-
-  tab.set_storage_full(false)
-  wait(1100ms)
-  expect not tab.has_text(css("body"), failure_notice)
 }
 
 test "going back to a tab that couldn't save keeps the swatches and the run won in another" {
@@ -231,7 +213,7 @@ test "a ribbon that's won while storage is full is saved once there's room" {
   tab.press("escape")
   tab.set_storage_full(false)
   wait(1100ms)
-  expect not tab.has_text(css("body"), failure_notice)
+  expect not tab.has_text(css("body"), failure_warning)
   expect (tab.stored(:local, "dares") else "").contains(`"ribbon:1":"tray"`)
   reload_and_jump_in(tab)
   expect card.starts_with("Dare 2 ") and text_of(tab, ".dare") == card

@@ -5,6 +5,11 @@ import ./twin { Twin }
 
 with test_tabs
 
+test "the welcome mentions dares" {
+  set_time_limit(120s)
+  expect open_game().has_text(css(".welcome"), "dares")
+}
+
 test "nothing moves until the player jumps in" {
   set_time_limit(120s)
   tab = open_game()

@@ -1,6 +1,7 @@
 import test_tabs { BrowserTab, TestColor, css, wait }
 import ./boxes {
-  expect_apart, expect_nothing_hidden, faces_and_walker, pointer_boxes, running_walker_and_cue,
+  expect_apart, expect_nothing_hidden, faces_and_walker, giggle_boxes, pointer_boxes,
+  running_walker_and_cue,
 }
 import ./helpers {
   every_swatch, open_book, open_game, plant_journey, plant_land, reload_and_jump_in, screen_sizes,
@@ -26,11 +27,14 @@ test "an upright touch screen shows the pointer and both faces, and the tools ar
   }
 }
 
+// These have the longest cards.
+const wordiest_goals = [bay_crossing, Goal.stand(Spot { x: -2, y: -4 }, :mountain)]
+
 // A mountain is in the way, the flag is far off, and the book and the storage are full.
 test "the longest labels hide nothing, at each size, with a mouse or with touch" {
   set_time_limit(300s)
   is_touch = each(false, true)
-  goal = each(bay_crossing, Goal.stand(Spot { x: -2, y: -4 }, :mountain))
+  goal = wordiest_goals[each(0, 1)]
   tab = start_dare(501, goal, home, is_touch: is_touch)
   plant_journey(tab, Journey { x: 139, y: -120, found: every_swatch(), best_streak: 1000 })
   tab.click("Carry on")
@@ -48,6 +52,43 @@ test "the longest labels hide nothing, at each size, with a mouse or with touch"
     }
 
     expect tab.bounding_box("Hop").width == 86.0 and tab.bounding_box("Now!").width == 78.0
+  }
+}
+
+test "the longest cards fit and cover no giggle, and the pointer covers nothing that's drawn" {
+  set_time_limit(120s)
+  tab = start_dare(501, wordiest_goals[each(0, 1)], Spot { x: 140, y: -120 })
+  for size in screen_sizes {
+    show_at_size(tab, size)
+    expect_nothing_hidden(tab)
+    expect not tab.overflows_horizontally(css(".dare"))
+    expect_apart(giggle_boxes(tab), tab.bounding_boxes(css(".dare")))
+    expect_apart(pointer_boxes(tab), faces_and_walker(tab) + giggle_boxes(tab))
+  }
+}
+
+test "on a tablet, the label that says to wait or call stops short of the tools" {
+  set_time_limit(120s)
+  tab = start_dare(1, :stand(home, :hay), Spot { x: -1, y: -4 })
+  tab.key_down("left")
+  tab.resize(790, 700)
+  wait(200ms)
+  expect tab.has_text(css(".situation"), "change the mountain, or call one.")
+  expect not tab.bounding_box(css(".situation")).overlaps(tab.bounding_box(css(".tools")))
+}
+
+test "in a pause, the warning of a failed save covers no button or line" {
+  set_time_limit(120s)
+  tab = start_game()
+  tab.set_storage_full(true)
+  wait(2500ms)
+  tab.press("space")
+  wait(800ms)
+  tab.press("escape")
+  for size in screen_sizes {
+    show_at_size(tab, size)
+    warning = tab.bounding_box(css("[role=alert]", showing: "couldn't be saved"))
+    expect_apart([warning], tab.bounding_boxes(css(".field button, .hem li")))
   }
 }
 

@@ -2,9 +2,7 @@ import test_tabs { BrowserTab, TestColor, css, wait }
 import vectors { vec2 }
 import ./art/marks { Dye }
 import ./art/portraits { Girl }
-import ./helpers {
-  ask_to_forget, clear_three_ropes, open_game, reload_and_jump_in, start_dare, start_game, text_of,
-}
+import ./helpers { ask_to_forget, clear_three_ropes, open_game, reload_and_jump_in, start_dare, start_game, text_of }
 import ./rules/samples { bay_crossing, east_flag, west_flag }
 import ./rules/spot { Spot, home }
 import ./scene/flourishes { giggle_place }
