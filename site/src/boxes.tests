@@ -3,8 +3,9 @@ import math { tau }
 import test_tabs { BoundingBox, BrowserTab, css }
 import vectors { vec2 }
 import ./art/portraits { Girl }
+import ./scene/countdown { cue_place }
 import ./scene/flags { pointer_place, pointer_side }
-import ./scene/flourishes { cue_place, giggle_place }
+import ./scene/flourishes { giggle_place }
 import ./scene/girls { on_screen, stature }
 import ./scene/lens { Lens, Point }
 

@@ -2,7 +2,9 @@ import test_tabs { BrowserTab, TestColor, css, wait }
 import vectors { vec2 }
 import ./art/marks { Dye }
 import ./art/portraits { Girl }
-import ./helpers { ask_to_forget, clear_three_ropes, open_game, reload_and_jump_in, start_dare, start_game, text_of }
+import ./helpers {
+  ask_to_forget, clear_three_ropes, open_game, reload_and_jump_in, start_dare, start_game, text_of,
+}
 import ./rules/samples { bay_crossing, east_flag, west_flag }
 import ./rules/spot { Spot, home }
 import ./scene/flourishes { giggle_place }
@@ -69,7 +71,7 @@ test "a walker who hops on cue and walks away is seen in the air until the rope 
     == "1 clean jump|Your goat can climb anything. 3 south of home"
 }
 
-test "a call shows the walker shouting and the rope falling, and the cue comes with it" {
+test "a call shows the walker shouting and the rope falling, and then the ring and the cue" {
   set_time_limit(120s)
 
   // The rope is overhead, halfway down, on the far edge of its ground, and then underfoot.

@@ -124,7 +124,7 @@ test "a call opens a blocked way sooner" {
   expect play.now == steps_at and play.game.world.country.word_at(home.beside(:east)) == :tray
 }
 
-test "at any pace and moment, a called rope is down in 200 ms, no later, and when the cue says" {
+test "at any pace and moment, a called rope is down in 200 ms, no later, and as counted down" {
   set_time_limit(120s)
   var play = play_on_cue()
   begin_turn_with_run(edit play, each(0, 1, 8, 10, 13, 14))

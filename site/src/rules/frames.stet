@@ -211,7 +211,7 @@ pub spec fn Game.ms_to_touchdown(self) -> Int { @ms_to_tick(first_sweeping_tick)
 pub spec fn Game.is_steady(self) -> Bool { not @giggle.is_running() and @underfoot_ms is none }
 
 // The rope touches down just when it was due to. If the walker stays put, it also comes underfoot
-// just when the cue said that it would.
+// just when the countdown said that it would.
 pub spec fn Game.has_counted_down(self, before: Game, ms: Int) -> Bool {
   if not before.is_steady() { return true }
   is_falling_on_time = before.world.tick >= first_sweeping_tick
@@ -223,10 +223,10 @@ pub spec fn Game.has_counted_down(self, before: Game, ms: Int) -> Bool {
       @world.tick >= first_sweeping_tick
     }
 
-  is_falling_on_time and @has_kept_to_cue(before, ms)
+  is_falling_on_time and @has_kept_to_countdown(before, ms)
 }
 
-spec fn Game.has_kept_to_cue(self, before: Game, ms: Int) -> Bool {
+spec fn Game.has_kept_to_countdown(self, before: Game, ms: Int) -> Bool {
   due = before.ms_to_rope() else return true
   if due == 0 or @world.walker != before.world.walker { return true }
   if ms >= due { return @has_met_rope_since(before) }

@@ -19,8 +19,9 @@ const landing_ms = 120
 // early.
 const grace_ms = 100
 
-// "Hop!" shows early enough that a hop is clean whether it's made at once or after a slow reaction.
-pub const shout_ms = 420
+// The cue is "Hop!". It shows early enough that a hop is clean whether it's made at once or after a
+// slow reaction.
+pub const cue_ms = 420
 
 // A called rope still takes the five ticks from its aim to the ground, so that the chant gives its
 // notice. They last this long, unless that would make the rope later.
@@ -172,7 +173,7 @@ fn Game.can_hop(self) -> Bool {
 }
 
 pub fn Game.is_time_to_hop(self) -> Bool {
-  @ms_to_rope() is some(ms) and ms <= shout_ms and @can_hop()
+  @ms_to_rope() is some(ms) and ms <= cue_ms and @can_hop()
 }
 
 // Returns false if the walker can't hop yet.

@@ -91,7 +91,7 @@ test "someone who never jumps can still hold any course" (x: i16, y: i16, way: W
   }
 }
 
-test "the cue counts down to the very moment that the rope comes, at any pace" {
+test "the countdown runs out at the very moment that the rope comes, at any pace" {
   var play = Play { game: new_game() }
   clear_ropes(edit play, each(0, 2, 7, 16))
   while play.game.ms_to_rope() is none { play.wait(7) }

@@ -1,4 +1,4 @@
-// What flies about for a moment: bursts of dye, calls, giggles, cheers, and the cue to hop.
+// What flies about for a moment: bursts of dye, calls, giggles and cheers.
 import browser
 import math { tau }
 import vectors { vec2 }
@@ -6,21 +6,17 @@ import ../art/looks { ground }
 import ../art/marks { Dye, spikes }
 import ../art/portraits { Girl }
 import ../art/press { fill, stroke }
-import ../rules/game { Event, Game, shout_ms }
+import ../rules/game { Event, Game }
 import ../rules/spot { Spot }
 import ../rules/words { Word }
 import ./frame { Frame }
 import ./girls { on_screen, stature }
 import ./labels
 import ./lens { Lens, Point, middle_of }
-import ./ropes { dyes }
 import ./walker { Poise }
 
 const burst_seconds = 0.55
 const cheer_seconds = 2.0
-
-// The ring starts to close this long before the rope comes.
-const cue_ms = 1000
 
 // A thing that's turning into its rhyme. `progress` goes from 0 to 1.
 pub data Burst { was: Word, progress: F64 = 0.0 }
@@ -52,18 +48,6 @@ pub fn draw_bursts(frame: Frame, bursts: Bursts) {
   }
 }
 
-pub fn draw_cue(frame: Frame, game: Game) {
-  ms = game.ms_to_rope() else return
-  if ms > cue_ms { return }
-
-  middle = frame.lens.project(walker.place(game))
-  radius = frame.lens.pace * (0.6 + 1.6 * F64(max(ms - shout_ms / 2, 0)) / F64(cue_ms))
-  ring = Path2D()
-  ring.ellipse(middle.x, middle.y, radius, 0.77 * radius, 0, 0, tau)
-  stroke(frame.pen, ring, :ink, 9)
-  stroke(frame.pen, ring, dyes(game.world.swath.rope).0, 5)
-}
-
 // The bubble is to one side of the walker's head, where a hop doesn't hide it.
 pub fn draw_call(frame: Frame, game: Game, poise: Poise) {
   if not game.call.is_running() { return }
@@ -74,30 +58,19 @@ pub fn draw_call(frame: Frame, game: Game, poise: Poise) {
   frame.placed(tip, vec2(pace, pace) / 100.0, 0.0, () => {
     stroke(frame.pen, bubble, :ink, 12)
     fill(frame.pen, bubble, :madder)
-    shout(frame, "Now!", vec2(-124.0, -51.0), 54.0, :cream)
+    frame.shout("Now!", vec2(-124.0, -51.0), 54.0, :cream)
   })
 }
 
-pub fn draw_shouts(frame: Frame, game: Game) {
-  if game.is_time_to_hop() {
-    shout(frame, "Hop!", cue_place(frame.lens, walker.place(game)), 0.6 * frame.lens.pace, :gold)
-  }
-
+pub fn draw_giggles(frame: Frame, game: Game) {
   if not game.giggle.is_running() { return }
   for girl in Girl.all {
     for i in 0..=(game.giggle.progress() * 7.0).to_int_clamped(high: 2) {
       (at, size) = giggle_place(frame.lens, girl, i)
       bob = 4.0 * stature(frame.lens) * frame.wave(4.0, F64(i) / 3.0)
-      shout(frame, "hee", at + vec2(0.0, bob), size, :rose)
+      frame.shout("hee", at + vec2(0.0, bob), size, :rose)
     }
   }
-}
-
-// The middle of the baseline of "Hop!", for a walker at this place on the ground. It follows them
-// only half a pace to either side, since a phone's buttons are just beyond.
-pub fn cue_place(lens: Lens, place: Point) -> Point {
-  below = lens.project(place) + vec2(0.0, lens.pace)
-  vec2(below.x.clamp((lens.width - lens.pace) / 2.0, (lens.width + lens.pace) / 2.0), below.y)
 }
 
 // The baseline and the size of each "hee". They tumble down from a girl's mouth, since the dare's
@@ -135,17 +108,6 @@ pub fn draw_cheer(frame: Frame) {
 
     // One shouts above the other, since on a phone they're close enough to overlap.
     on_sheet = vec2(335.0, if girl == :western { 190.0 } else { 250.0 })
-    shout(frame, "Hooray!", on_screen(frame.lens, girl, on_sheet), 48.0 * size, :gold)
+    frame.shout("Hooray!", on_screen(frame.lens, girl, on_sheet), 48.0 * size, :gold)
   }
-}
-
-fn shout(frame: Frame, words: Str, at: Point, size: F64, dye: Dye) {
-  pen = frame.pen
-  pen.font = "800 {size.round()}px Rockwell, 'Roboto Slab', Georgia, 'DejaVu Serif', serif"
-  pen.text_align = :center
-  pen.line_width = size * 0.26
-  pen.stroke_style = Dye.ink.color
-  pen.stroke_text(words, at.x, at.y)
-  pen.fill_style = dye.color
-  pen.fill_text(words, at.x, at.y)
 }

@@ -1,6 +1,7 @@
 // All that's needed to draw a part of one frame.
 import browser
 import math { tau }
+import ../art/marks { Dye }
 import ../art/press { Pen }
 import ../art/stamps { Stamps }
 import ./lens { Lens, Point }
@@ -29,6 +30,17 @@ pub fn Frame.stand(self, stamp: HTMLCanvasElement, foot: Point, side: F64, lean:
   @pen.transform(1, 0, -lean, 1, foot.x, foot.y)
   @pen.draw_image(stamp, -side / 2.0, -side * 0.87, side, side)
   @pen.restore()
+}
+
+// Writes in bold, outlined letters. `at` is the middle of their baseline.
+pub fn Frame.shout(self, words: Str, at: Point, size: F64, dye: Dye) {
+  @pen.font = "800 {size.round()}px Rockwell, 'Roboto Slab', Georgia, 'DejaVu Serif', serif"
+  @pen.text_align = :center
+  @pen.line_width = size * 0.26
+  @pen.stroke_style = Dye.ink.color
+  @pen.stroke_text(words, at.x, at.y)
+  @pen.fill_style = dye.color
+  @pen.fill_text(words, at.x, at.y)
 }
 
 // Swings between -1 and 1, `rate` times a second.

@@ -7,6 +7,7 @@ import ../rules/game { Event, Game }
 import ../rules/spot { home }
 import ../rules/words { Rope }
 import ./cloth
+import ./countdown
 import ./flags
 import ./flourishes { Bursts }
 import ./frame { Frame }
@@ -79,7 +80,7 @@ pub fn Scene.draw(self, pen: Pen, game: Game) {
   flourishes.draw_bursts(frame, @bursts)
 
   flags.draw(frame, game)
-  flourishes.draw_cue(frame, game)
+  countdown.draw_ring(frame, game)
   for rope in Rope.all {
     if not is_in_front(game, rope) { @aims.draw_rope(frame, game, rope) }
   }
@@ -92,5 +93,6 @@ pub fn Scene.draw(self, pen: Pen, game: Game) {
 
   flags.draw_pointer(frame, game)
   if @cheer > 0.0 { flourishes.draw_cheer(frame) }
-  flourishes.draw_shouts(frame, game)
+  countdown.draw_cue(frame, game)
+  flourishes.draw_giggles(frame, game)
 }
