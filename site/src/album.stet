@@ -21,7 +21,7 @@ import ./rules/keepsake {
   Journey, Spare, dare_records, journey_of, restore, square_digits, square_key, squares_touched,
 }
 
-// Stet's own notice of a failed save would cover the Hop button, so the page draws `warning`.
+// Stet's own message about a failed save would cover the Hop button, so the page draws `warning`.
 live journey =
   storage.slot("journey", Journey {}, shows_notice: false, on.outside_change: @is_slot_stale = true)
 

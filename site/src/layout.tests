@@ -156,8 +156,8 @@ test "three new swatches on an upright phone leave “Hop!” and the walker in 
   expect_apart(tab.bounding_boxes(css(".toast")), running_walker_and_cue(tab))
 }
 
-// The walker begins on a mountain, since a fountain has the longest notice.
-test "a full stack of notices hides nothing, at each size, with a mouse or with touch" {
+// The walker begins on a mountain, since a fountain has the longest toast.
+test "a full stack of toasts hides nothing, at each size, with a mouse or with touch" {
   set_time_limit(200s)
   tab = start_dare(1, :stand(home, :hay), Spot { x: 84, y: 3 }, is_touch: each(false, true))
   tab.set_storage_full(true)
@@ -183,17 +183,17 @@ test "however many swatches come at once, each is named for half a second, and n
   reload_and_jump_in(tab)
   tab.press("e")
   tab.key_down("right")
-  var notices = List<Text>()
+  var toasts = List<Text>()
   for frame in 0..25 {
     if frame == 3 { tab.press("space") }
     if frame == 15 { tab.key_up("right") }
     wait(100ms)
-    notices += tab.texts(css(".toast"))
+    toasts += tab.texts(css(".toast"))
     expect_nothing_hidden(tab)
   }
 
   open_book(tab)
   found = tab.texts(css(".book .found")).filter(name => name is not "boat" | "bay")
   expect found.size >= 5
-  expect found.filter(name => notices.count(notice => notice == "New swatch: {name}") < 5) == []
+  expect found.filter(name => toasts.count(toast => toast == "New swatch: {name}") < 5) == []
 }

@@ -18,7 +18,7 @@ pub var game = Game(World(Country(), home, :boat), [])
 // What the walker is pushing against, if anything.
 pub var obstacle: Word? = none
 var steering = Steering()
-var unread_notices = 0
+var unread_toasts = 0
 
 // Whether a fresh start has been refused since the book was opened.
 pub var could_not_forget = false
@@ -145,21 +145,21 @@ fn respond_to(event: Event) {
       @steering.forget_tap()
       point_out(word)
     }
-    :found(word) => announce(word)
+    :found(word) => toast_swatch(word)
     else => return
   }
 }
 
-// There's room for three notices, and a fourth replaces the oldest. So it waits until that one has
+// There's room for three toasts, and a fourth replaces the oldest. So it waits until that one has
 // had time to be read.
-action announce(word: Word) {
+action toast_swatch(word: Word) {
   overlap if running
 
-  while @unread_notices >= 3 { await until @unread_notices < 3 }
+  while @unread_toasts >= 3 { await until @unread_toasts < 3 }
   toasts.show("New swatch: {word.name}", duration: 2s)
-  @unread_notices += 1
+  @unread_toasts += 1
   await sleep(700ms)
-  @unread_notices -= 1
+  @unread_toasts -= 1
 }
 
 action point_out(word: Word) {

@@ -8,7 +8,7 @@ import ./words { Rope, Word, either_rope_clears_an_obstacle }
 import ./world { World }
 
 part daring
-part frames
+part game_claims
 
 pub const giggle_ms = 1200
 
@@ -22,6 +22,10 @@ const grace_ms = 100
 // The cue is "Hop!". It shows early enough that a hop is clean whether it's made at once or after a
 // slow reaction.
 pub const cue_ms = 420
+
+// A tick lasts this long at full speed, and with no run.
+const shortest_tick_ms = 25
+const longest_tick_ms = 100
 
 // A called rope still takes the five ticks from its aim to the ground, so that the chant gives its
 // notice. They last this long, unless that would make the rope later.

@@ -1,12 +1,9 @@
-// What may happen in a frame. The claims on Game.advance are written in these terms.
+// The terms in which game.stet's claims are written. Most say what may happen in one frame.
 part of game
 
-// A line is in the chant for at least this long before it lands. That's five ticks at full speed,
-// and longer than any frame.
+// The chant's notice: a line is there for at least this long before it lands. That's five ticks at
+// full speed, and longer than any frame.
 pub const notice_ms = 125
-
-const shortest_tick_ms = 25
-const longest_tick_ms = 100
 
 // This game is what `before` may have become in `ms`, which is no longer than notice_ms.
 pub spec fn Game.follows(self, before: Game, ms: Int) -> Bool {
