@@ -27,6 +27,11 @@ pub const cue_ms = 420
 const shortest_tick_ms = 25
 const longest_tick_ms = 100
 
+// A stride lasts this long and one tick more, so walking quickens with the chant. The longest is
+// what the claims allow for, and is written out so that a change to the first can't loosen them.
+const stride_base_ms = 140
+const longest_stride_ms = 240
+
 // A called rope still takes the five ticks from its aim to the ground, so that the chant gives its
 // notice. They last this long, unless that would make the rope later.
 const longest_drop_tick_ms = 40
@@ -94,7 +99,7 @@ pub type Game {
   claim @streak >= 0
   claim if @is_held_up { not @world.has_passed and not @giggle.is_running() }
   claim 0 <= @since_tick_ms < longest_tick_ms
-  claim @giggle.left() <= giggle_ms and @stride.left() <= 240
+  claim @giggle.left() <= giggle_ms and @stride.left() <= longest_stride_ms
   claim if @drop_tick_ms is some(ms) {
     shortest_tick_ms <= ms <= longest_drop_tick_ms
       and aimed_tick <= @world.tick < first_sweeping_tick
@@ -301,7 +306,7 @@ fn Game.walk(edit self, ways: [Way], edit events: List<Event>) {
   start = @world.walker
   if @world.step(ways.first_where(way => @world.is_clear(way)) else wanted) {
     @came_from = start
-    @stride = Timer { length: 140 + tick_ms(@streak) }
+    @stride = Timer { length: stride_base_ms + tick_ms(@streak) }
     events.push(:stepped)
     look_underfoot(@world, edit @found, edit events)
   } else {
@@ -310,6 +315,7 @@ fn Game.walk(edit self, ways: [Way], edit events: List<Event>) {
   }
 }
 
+// Runs the ropes and any waiting jump on by a millisecond.
 fn Game.keep_time(edit self, edit events: List<Event>) {
   proved require not @giggle.is_running()
   claim @has_counted_down(old self, 1)
@@ -328,24 +334,41 @@ fn Game.keep_time(edit self, edit events: List<Event>) {
     either_rope_clears_an_obstacle(word, rope)
   }
 
-  length = @tick_length()
-  is_in_air = @is_in_air()
-  if @underfoot_ms is some(ms) { @underfoot_ms = ms + 1 }
-  @since_tick_ms += 1
-  if @since_tick_ms >= length {
-    @since_tick_ms = 0
-    report_brushes(@world, edit events)
-    if @world.turn_ropes() { @underfoot_ms = 1 }
-    if @world.tick == first_sweeping_tick { @drop_tick_ms = none }
-    if @world.has_passed or @world.tick == 0 { @is_held_up = false }
-    events.push(:ticked(@world.tick))
-    look_underfoot(@world, edit @found, edit events)
+  // The tick that brings a rope underfoot also lets down a walker who was held up for it. If this
+  // were read afterward, their hop on cue could be judged a trip.
+  was_in_air = @is_in_air()
+
+  var waited_ms = @underfoot_ms.take().map(ms => ms + 1)
+  if @since_tick_ms + 1 < @tick_length() {
+    @since_tick_ms += 1
+  } else if @next_tick(edit events) {
+    waited_ms = 1
   }
 
-  if @underfoot_ms is some(ms) and (is_in_air or ms == grace_ms) {
-    @underfoot_ms = none
-    @judge_jump(is_in_air, edit events)
+  if waited_ms is some(ms) and (was_in_air or ms == grace_ms) {
+    @judge_jump(was_in_air, edit events)
+  } else {
+    @underfoot_ms = waited_ms
   }
+}
+
+// Returns true if the rope has just come underfoot.
+fn Game.next_tick(edit self, edit events: List<Event>) -> Bool {
+  proved require @underfoot_ms is none
+
+  @since_tick_ms = 0
+  report_brushes(@world, edit events)
+  has_met_rope = @world.turn_ropes()
+
+  // A drop ends as the rope touches down.
+  if @world.tick == first_sweeping_tick { @drop_tick_ms = none }
+
+  // The walker is let down once the rope has reached their row, or its turn is over.
+  if @world.has_passed or @world.tick == 0 { @is_held_up = false }
+
+  events.push(:ticked(@world.tick))
+  look_underfoot(@world, edit @found, edit events)
+  has_met_rope
 }
 
 fn Game.judge_jump(edit self, is_in_air: Bool, edit events: List<Event>) {
