@@ -1,9 +1,8 @@
 // The sample book, which has a swatch of everything that the walker has stood on, and a ribbon
 // for each dare that they've won.
-import browser
 import widgets/dialog
-import ./art/stamps { print_swatch }
 import ./card { Badge, DareCard }
+import ./printed { Printed }
 import ./rules/words { Word, families }
 import ./session
 
@@ -72,21 +71,9 @@ view Ribbons() {
 }
 
 view Swatch(word: Word) {
-  fn print(canvas: HTMLCanvasElement) {
-    if canvas.get_context("2d") is some(pen) { print_swatch(pen, word) }
-  }
-
   if session.game.found.has(word) {
     <li class="found">
-      <canvas
-        width="240"
-        height="160"
-        aria-hidden="true"
-        on.mount={
-          print(element)
-          element.on_contextrestored(_ => print(element))
-        }
-      ></canvas>
+      <Printed format={:swatch} word={word}/>
       {word.name}
     </li>
   } else {

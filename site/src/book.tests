@@ -1,5 +1,7 @@
 import test_tabs { BrowserTab, css, wait }
-import ./helpers { clear_three_ropes, every_swatch, open_book, start_dare, start_game, start_saved, text_of }
+import ./helpers {
+  clear_three_ropes, every_swatch, open_book, start_dare, start_game, start_saved, text_of,
+}
 import ./rules/keepsake { Journey }
 import ./rules/samples { bay_crossing }
 import ./rules/spot { home }

@@ -1,9 +1,6 @@
 // The chant, which runs round the border of the cloth.
-import browser
-import ./art/motifs { motif }
-import ./art/stamps { print_square }
+import ./printed { Printed }
 import ./rules/hems { Hem, Room, lines_on, pixels_for }
-import ./rules/words { Word }
 import ./session
 
 live verse = session.game.world.verse
@@ -38,26 +35,10 @@ view Lines(hem: Hem) {
   >
     for i, line in @lines key line.text {
       <li class.sung={hem == :top and i == @sung_line}>
-        <Emblem word={line.was}/>
+        <Printed format={:emblem} word={line.was}/>
         <span>{line.text}</span>
-        <Emblem word={line.now}/>
+        <Printed format={:emblem} word={line.now}/>
       </li>
     }
   </ul>
-}
-
-pub view Emblem(word: Word) {
-  fn print(canvas: HTMLCanvasElement) {
-    if canvas.get_context("2d") is some(pen) { print_square(pen, motif(word), 0, 0, 80) }
-  }
-
-  <canvas
-    width="80"
-    height="80"
-    aria-hidden="true"
-    on.mount={
-      print(element)
-      element.on_contextrestored(_ => print(element))
-    }
-  ></canvas>
 }

@@ -1,6 +1,6 @@
 // The card that gives the open dare.
 import ./art/looks { ground }
-import ./border { Emblem }
+import ./printed { Printed }
 import ./rules/dare { Attempt }
 import ./rules/goal { Goal }
 import ./session
@@ -40,7 +40,7 @@ pub view Badge(word: Word) {
     aria-label={word.name}
     style.background-color={ground(word).0.color}
   >
-    <Emblem key={word} word={word}/>
+    <Printed key={word} format={:emblem} word={word}/>
   </span>
 }
 
