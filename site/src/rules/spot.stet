@@ -32,37 +32,30 @@ pub fn Spot.roll(self, salt: Int, limit: Int) -> Int {
   Int(bits ^ (bits >> 16)) % limit
 }
 
-// The way from home to here, in words.
+// A leg of a way in words, such as "3 west", or none if it has no length.
+fn leg(paces: Int, backward: Way, forward: Way) -> Text? {
+  if paces == 0 { return none }
+  "{paces.abs()} {(if paces < 0 { backward } else { forward }).name}"
+}
+
+fn join_legs(first: Text?, second: Text?) -> Text? {
+  legs = [first, second].filter_map(words => words)
+  if legs.is_empty() { none } else { legs.join(", ") }
+}
+
+// The way from home to here in words, with north or south first.
 pub fn Spot.whereabouts(self) -> Text {
-  var legs = List<Text>()
-  if @y != 0 {
-    legs.push("{@y.abs()} {if @y < 0 { "north" } else { "south" }}")
-  }
-
-  if @x != 0 {
-    legs.push("{@x.abs()} {if @x < 0 { "west" } else { "east" }}")
-  }
-
-  if legs.is_empty() { "At home" } else { "{legs.join(", ")} of home" }
+  way = join_legs(leg(@y, :north, :south), leg(@x, :west, :east)) else return "At home"
+  "{way} of home"
 }
 
 expect home.whereabouts() == "At home"
 expect Spot { x: 3, y: -12 }.whereabouts() == "12 north, 3 east of home"
 expect Spot { x: -1, y: 0 }.whereabouts() == "1 west of home"
 
-// The way from here to `other` in words, or none if this is it.
+// The way from here to `other` in words, with east or west first, or none if this is it.
 pub fn Spot.way_to(self, other: Spot) -> Text? {
-  (east, south) = (other.x - @x, other.y - @y)
-  var legs = List<Text>()
-  if east != 0 {
-    legs.push("{east.abs()} {if east < 0 { "west" } else { "east" }}")
-  }
-
-  if south != 0 {
-    legs.push("{south.abs()} {if south < 0 { "north" } else { "south" }}")
-  }
-
-  if legs.is_empty() { none } else { legs.join(", ") }
+  join_legs(leg(other.x - @x, :west, :east), leg(other.y - @y, :north, :south))
 }
 
 expect Spot { x: -2, y: 4 }.way_to(Spot { x: 10, y: -5 }) == "12 east, 9 north"
