@@ -1,5 +1,7 @@
 import test_tabs { BrowserTab, css, wait }
-import ./helpers { ask_to_forget, book_button, open_book, reload_and_jump_in, start_dare, start_game, text_of }
+import ./helpers {
+  ask_to_forget, book_button, open_book, reload_and_jump_in, start_dare, start_game, text_of,
+}
 import ./rules/spot { Spot, home }
 
 with test_tabs

@@ -5,8 +5,8 @@ import ./art/stamps { print_square, print_swatch }
 import ./rules/words { Word }
 
 pub table Format | width: Int | height: Int {
-  emblem | 80 | 80
-  swatch | 240 | 160
+  emblem         | 80         | 80
+  swatch         | 240        | 160
 }
 
 pub view Printed(format: Format, word: Word) {

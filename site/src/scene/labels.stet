@@ -2,6 +2,10 @@
 // placed by "Where the labels lie" in style.css, and no other part of the scene has their pixels.
 // So if you move one there, change its number here. layout.tests measures the page against them.
 //
+// Two more things depend on where they lie, though not in pixels. `cue_place` in countdown.stet
+// keeps "Hop!" off a phone's buttons, and `Hem.rows` in rules/hems.stet keeps the chant off the
+// labels.
+//
 // These are pixels of the picture, which is the window less its border.
 import vectors { vec2 }
 
